@@ -1,0 +1,150 @@
+// The herd and the jars in one gap. This module decides whether a trip is safe, and knows nothing
+// about which trips are useful. Its miles count from the well at the start of the gap.
+import ./camel { Camel, Stop }
+import ./road { Gap, is_prime }
+
+// The jars in the sand at one mile.
+pub data Pile {
+  jars: Size = 0,
+  reserved: Size = 0,  // the part of `jars` that camels are counting on
+  expected: Size = 0,  // the jars that camels are bringing, which nobody may count on yet
+}
+
+pub type Crossing {
+  pub readonly gap: Gap,
+  pub readonly capacity: Size,  // the jars that one camel can carry
+  pub readonly camels: List<Camel>,
+  pub readonly piles: List<Pile>,  // one for each mile, including both wells
+  pub readonly drawn: Size = 0,
+  pub readonly drunk: Size = 0,
+}
+  claim @piles.size == @gap.width + 1
+
+  // Every camel is at a well or bound for one, and is never overloaded.
+  claim every camel in @camels { fits(camel, @gap.width, @capacity) }
+
+  // Two camels never count on the same jar, and none counts on a jar that isn't there.
+  claim every mile, pile in @piles {
+    pile.reserved == @camels.sum(camel => taken_at(camel.stops, mile))
+      and pile.reserved <= pile.jars
+  }
+
+  claim every mile, pile in @piles {
+    pile.expected == @camels.sum(camel => left_at(camel.stops, mile))
+  }
+
+  // Every jar drawn has been drunk, is being carried or is in the sand.
+  claim @drawn == @drunk + @camels.sum(camel => camel.water) + @piles.sum(pile => pile.jars)
+
+spec fn taken_at(stops: [Stop], mile: Int) -> Int {
+  stops.sum(stop => if stop.mile == mile { stop.jars_taken() } else { 0 })
+}
+
+spec fn left_at(stops: [Stop], mile: Int) -> Int {
+  stops.sum(stop => if stop.mile == mile { stop.jars_left() } else { 0 })
+}
+
+// Whether the camel's trip stays in the gap, ends at one of its wells and needs no larger saddle.
+fn fits(camel: Camel, width: Size, capacity: Size) -> Bool {
+  (camel.destination() == 0 or camel.destination() == width)
+    and camel.mile <= width
+    and camel.water <= capacity
+    and camel.stops.all(stop => stop.mile <= width and stop.leaves_with <= capacity)
+}
+
+// However the herd was sent out, a camel that has no water is standing at a well.
+pub proof fn nobody_is_stranded(crossing: Crossing) {
+  claim every camel in crossing.camels {
+    camel.water > 0 or is_prime(crossing.gap.start + camel.mile)
+  }
+}
+
+// Returns a crossing with no camels yet, and no jars in the sand.
+pub fn Crossing.new(gap: Gap, capacity: Size) -> Crossing {
+  Crossing { gap, capacity, camels: [], piles: List.filled(gap.width + 1, Pile {}) }
+}
+
+pub fn Crossing.add_camel(edit self) { @camels.push(Camel.resting_at(0)) }
+
+pub fn Crossing.raise_capacity(edit self, capacity: Size) {
+  require capacity >= @capacity
+
+  @capacity = capacity
+}
+
+// Fills a resting camel with `water` at its well, reserves the jars that it will take from the
+// sand, and sends it out. Returns false, and changes nothing, if the trip isn't safe.
+pub fn Crossing.send(edit self, index: Size, water: Size, take stops: List<Stop>) -> Bool {
+  require index < @camels.size and @camels[index].is_resting()
+  claim result or identical(self, old self)
+  claim if result {
+    @drawn == old @drawn + water and is_prime(@gap.start + @camels[index].mile)
+  }
+
+  leaving = Camel.setting_out(@camels[index].mile, water, stops) else return false
+  if not fits(leaving, @gap.width, @capacity) { return false }
+  piles = with_bookings(@piles, leaving.stops)
+  if piles.any(pile => pile.reserved > pile.jars) { return false }
+
+  @piles = piles
+  @camels[index] = leaving
+  @drawn += water
+  true
+}
+
+// Returns the piles as they'd be once a camel had announced these stops.
+fn with_bookings(piles: [Pile], stops: [Stop]) -> List<Pile> {
+  proved require every stop in stops { stop.mile < piles.size }
+  claim result.size == piles.size
+  claim every mile, pile in result {
+    pile.jars == piles[mile].jars
+      and pile.reserved == piles[mile].reserved + taken_at(stops, mile)
+      and pile.expected == piles[mile].expected + left_at(stops, mile)
+  }
+
+  var booked = copy piles
+  for done, stop in stops {
+    invariant booked.size == piles.size
+    invariant every mile, pile in booked {
+      pile.jars == piles[mile].jars
+        and pile.reserved == piles[mile].reserved + taken_at(stops[..done], mile)
+        and pile.expected == piles[mile].expected + left_at(stops[..done], mile)
+    }
+
+    booked[stop.mile].reserved += stop.jars_taken()
+    booked[stop.mile].expected += stop.jars_left()
+  }
+
+  booked
+}
+
+// Every camel that's out walks one mile.
+pub fn Crossing.pass_hour(edit self) {
+  claim @gap == old @gap and @capacity == old @capacity and @drawn == old @drawn
+  claim @camels.size == (old @camels).size
+
+  for index in 0..@camels.size {
+    if not @camels[index].is_resting() { @walk(index) }
+  }
+}
+
+fn Crossing.walk(edit self, index: Size) {
+  require index < @camels.size and not @camels[index].is_resting()
+  claim @gap == old @gap and @capacity == old @capacity and @drawn == old @drawn
+  claim @camels.size == (old @camels).size
+  claim @drunk == old @drunk + 1
+
+  @drunk += 1
+  stop = @camels[index].walk() else return
+  pile = @piles[stop.mile]
+  @piles[stop.mile] = Pile {
+    jars: pile.jars - stop.jars_taken() + stop.jars_left(),
+    reserved: pile.reserved - stop.jars_taken(),
+    expected: pile.expected - stop.jars_left(),
+  }
+}
+
+// Whether the whole herd is resting at the far well.
+pub fn Crossing.is_finished(self) -> Bool {
+  @camels.all(camel => camel.is_resting() and camel.mile == @gap.width)
+}
