@@ -1,0 +1,58 @@
+// The player's standing orders, which apply to every gap that's too wide for one load.
+
+// A number of miles past the last well.
+pub type Offset = Size where it >= 1
+
+pub type Plan {
+  pub readonly depots: List<Offset> = [],
+
+  // For each camel, the depot that it shuttles to from the well, or none if it's spare.
+  pub readonly routes: List<Offset?> = [],
+}
+  claim every i in 1..@depots.size { @depots[i - 1] < @depots[i] }
+  claim every route in @routes {
+    if route is some(mile) { @depots.has(mile) }
+  }
+
+pub fn Plan.new() -> Plan { Plan {} }
+
+pub fn Plan.herd_size(self) -> Size { @routes.size }
+pub fn Plan.spare_camels(self) -> Size { @routes.count(route => route is none) }
+pub fn Plan.camels_on(self, mile: Offset) -> Size { @routes.count(route => route == mile) }
+
+pub fn Plan.add_camel(edit self) { @routes.push(none) }
+
+pub fn Plan.place_depot(edit self, mile: Offset) {
+  claim @depots.has(mile) and @routes == old @routes
+
+  if @depots.has(mile) { return }
+  @depots.insert(@depots.find_where(depot => depot > mile) else @depots.size, mile)
+}
+
+// The camels that were on its route become spare.
+pub fn Plan.remove_depot(edit self, mile: Offset) {
+  claim not @depots.has(mile) and @routes.size == (old @routes).size
+
+  @routes = @routes.map(route => if route == mile { none } else { route })
+  if @depots.find(mile) is some(index) { _ = @depots.remove(index) }
+}
+
+// Puts a spare camel on the route to this mile, which gets a depot if it has none. Returns false if
+// no camel is spare.
+pub fn Plan.assign_camel(edit self, mile: Offset) -> Bool {
+  claim @routes.size == (old @routes).size
+
+  index = @routes.find_where(route => route is none) else return false
+  @place_depot(mile)
+  @routes[index] = mile
+  true
+}
+
+// Takes a camel off the route to this mile. Returns false if there's none on it.
+pub fn Plan.release_camel(edit self, mile: Offset) -> Bool {
+  claim @routes.size == (old @routes).size
+
+  index = @routes.find_last_where(route => route == mile) else return false
+  @routes[index] = none
+  true
+}

@@ -1,0 +1,33 @@
+fn plan_with(camels: Int) -> Plan {
+  var plan = Plan.new()
+  for _ in 0..camels { plan.add_camel() }
+  plan
+}
+
+test "depots are kept in order, once each" {
+  var plan = Plan.new()
+  for mile in [5, 2, 9, 5] { plan.place_depot(mile) }
+  expect plan.depots == [2, 5, 9]
+}
+
+test "a route needs a spare camel, and gets a depot" {
+  var plan = plan_with(2)
+  expect plan.assign_camel(3) and plan.assign_camel(3)
+  expect not plan.assign_camel(6)
+  expect plan.depots == [3] and plan.camels_on(3) == 2 and plan.spare_camels() == 0
+}
+
+test "a camel that's taken off a route is spare, and the depot stays" {
+  var plan = plan_with(1)
+  expect plan.assign_camel(3)
+  expect not plan.release_camel(4)
+  expect plan.release_camel(3)
+  expect plan.depots == [3] and plan.spare_camels() == 1
+}
+
+test "removing a depot frees its camels and no others" {
+  var plan = plan_with(3)
+  for mile in [2, 4, 2] { expect plan.assign_camel(mile) }
+  plan.remove_depot(2)
+  expect plan.depots == [4] and plan.routes == [none, 4, none]
+}
