@@ -39,6 +39,9 @@ pub fn Camel.setting_out(mile: Size, water: Size, take stops: List<Stop>) -> Cam
 
 pub fn Camel.is_resting(self) -> Bool { @stops.is_empty() }
 
+// Whether it's resting at the near well, from which miles are counted.
+pub fn Camel.is_waiting(self) -> Bool { @is_resting() and @mile == 0 }
+
 // The mile at which it will next rest.
 pub fn Camel.destination(self) -> Size { @stops.last()?.mile else @mile }
 
