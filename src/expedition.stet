@@ -1,0 +1,105 @@
+// The whole expedition: where it is, what it owns, and its log. It knows nothing about the screen
+// or the clock, and the same orders at the same hours always give the same result.
+import ./crossing { Crossing }
+import ./dispatch { Guide }
+import ./plan { Plan }
+import ./road { Gap }
+
+const first_herd_size = 3
+const first_capacity = 8
+
+// The crossing of a gap that was wider than all of those before it.
+pub data Record {
+  start: Size,
+  width: Size,
+  jars_spent: Size,      // all that were drawn from the well at `start`
+  jars_abandoned: Size,  // the part of those that stayed in the sand
+  camels: Size,
+  hours: Size,
+}
+
+pub type Expedition {
+  pub readonly crossing: Crossing,
+  pub readonly plan: Plan,
+  pub readonly guide: Guide,
+  pub readonly hour: Size = 0,
+  pub readonly camped_at: Size = 0,  // the hour at which it reached this gap
+  pub readonly wells_reached: Size = 1,
+  pub readonly log: List<Record> = [],
+}
+  claim 1 <= @crossing.camels.size <= @plan.routes.size
+  claim @guide.stride * 2 < @crossing.capacity and @camped_at <= @hour
+  claim every i in 1..@log.size { @log[i - 1].width < @log[i].width }
+
+pub fn Expedition.new() -> Expedition {
+  claim result.crossing.gap.start == 2 and result.log.is_empty()
+
+  var plan = Plan.new()
+  for _ in 0..first_herd_size { plan.add_camel() }
+  var crossing = camp_before(Gap.first(), first_capacity, plan)
+  var guide = Guide.for_capacity(first_capacity)
+  dispatch.send_camels(edit crossing, plan, edit guide)
+  Expedition { crossing, plan, guide }
+}
+
+// Returns a crossing of this gap, with the plan's herd resting at the near well.
+pub fn camp_before(gap: Gap, capacity: Size, plan: Plan) -> Crossing {
+  claim result.gap == gap and result.capacity == capacity
+  claim result.camels.size == plan.routes.size
+
+  var crossing = Crossing.new(gap, capacity)
+  for _ in plan.routes { crossing.add_camel() }
+  crossing
+}
+
+// The width of the widest gap that has been crossed.
+pub fn Expedition.record_width(self) -> Size { @log.last()?.width else 0 }
+
+pub fn Expedition.is_at_record_gap(self) -> Bool {
+  claim result == @log.all(record => record.width < @crossing.gap.width)
+
+  @crossing.gap.width > @record_width()
+}
+
+pub fn Expedition.pass_hour(edit self) {
+  spec gap = (old @crossing).gap
+  spec is_record = (old @log).all(record => record.width < gap.width)
+  claim @hour == old @hour + 1
+
+  // It stays in its gap or moves on to the very next one.
+  claim @crossing.gap == gap or @crossing.gap.start == gap.start + gap.width
+
+  // The log gains an entry just when a record gap has been crossed, with all the water drawn for
+  // it.
+  claim if @crossing.gap != gap and is_record {
+    @log.last() is some(entry)
+      and @log == old @log + [entry]
+      and (entry.start, entry.width) == (gap.start, gap.width)
+      and entry.jars_spent == old @crossing.drawn
+  } else {
+    @log == old @log
+  }
+
+  @hour += 1
+  @crossing.pass_hour()
+  if @crossing.is_finished() {
+    if @is_at_record_gap() { @log.push(@log_entry()) }
+    @guide = Guide.for_capacity(@crossing.capacity)
+    @crossing = camp_before(@crossing.gap.next(), @crossing.capacity, @plan)
+    @camped_at = @hour
+    @wells_reached += 1
+  }
+
+  dispatch.send_camels(edit @crossing, @plan, edit @guide)
+}
+
+fn Expedition.log_entry(self) -> Record {
+  Record {
+    start: @crossing.gap.start,
+    width: @crossing.gap.width,
+    jars_spent: @crossing.drawn,
+    jars_abandoned: @crossing.piles.sum(pile => pile.jars),
+    camels: @crossing.camels.size,
+    hours: @hour - @camped_at,
+  }
+}
