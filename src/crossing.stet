@@ -144,6 +144,9 @@ fn Crossing.walk(edit self, index: Size) {
   }
 }
 
+// Whether the shuttling is over, and the herd has set out for the far well.
+pub fn Crossing.has_herd_left(self) -> Bool { @camels.any(camel => camel.destination() != 0) }
+
 // Whether the whole herd is resting at the far well.
 pub fn Crossing.is_finished(self) -> Bool {
   @camels.all(camel => camel.is_resting() and camel.mile == @gap.width)

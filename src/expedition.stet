@@ -2,11 +2,19 @@
 // or the clock, and the same orders at the same hours always give the same result.
 import ./crossing { Crossing }
 import ./dispatch { Guide }
-import ./plan { Plan }
+import ./plan { Offset, Plan }
+import ./prices { first_capacity, first_herd_size }
 import ./road { Gap }
 
-const first_herd_size = 3
-const first_capacity = 8
+// All that the player can do. Camels that are out finish their trips whatever is ordered.
+pub type Order =
+  | buy_camel
+  | buy_saddles
+  | toggle_depot(Offset)
+  | assign_camel(Offset)
+  | release_camel(Offset)
+
+pub type Refusal = too_few_coins | no_spare_camel | no_camel_on_route
 
 // The crossing of a gap that was wider than all of those before it.
 pub data Record {
@@ -25,6 +33,7 @@ pub type Expedition {
   pub readonly hour: Size = 0,
   pub readonly camped_at: Size = 0,  // the hour at which it reached this gap
   pub readonly wells_reached: Size = 1,
+  pub readonly coins: Size = 0,
   pub readonly log: List<Record> = [],
 }
   claim 1 <= @crossing.camels.size <= @plan.routes.size
@@ -84,6 +93,9 @@ pub fn Expedition.pass_hour(edit self) {
   @crossing.pass_hour()
   if @crossing.is_finished() {
     if @is_at_record_gap() { @log.push(@log_entry()) }
+
+    // Each camel's salt sells for a coin a mile.
+    @coins += @crossing.camels.size * @crossing.gap.width
     @guide = Guide.for_capacity(@crossing.capacity)
     @crossing = camp_before(@crossing.gap.next(), @crossing.capacity, @plan)
     @camped_at = @hour
@@ -102,4 +114,38 @@ fn Expedition.log_entry(self) -> Record {
     camels: @crossing.camels.size,
     hours: @hour - @camped_at,
   }
+}
+
+pub fn Expedition.camel_price(self) -> Size? { prices.of_camel(@plan.herd_size()) }
+pub fn Expedition.saddle_price(self) -> Size? { prices.of_saddles(@crossing.capacity) }
+
+pub fn Expedition.obey(edit self, order: Order) {
+  // A refused order costs nothing, and no order touches the log or the jars in the sand.
+  claim if fails { identical(self, old self) }
+  claim @log == old @log and @crossing.piles == (old @crossing).piles
+  claim @crossing.gap == (old @crossing).gap and @crossing.drawn == (old @crossing).drawn
+
+  match order {
+    :buy_camel => {
+      @pay(@camel_price())
+      @plan.add_camel()
+
+      // If the herd has left, the new camel joins it at the next well.
+      if not @crossing.has_herd_left() { @crossing.add_camel() }
+    }
+    :buy_saddles => {
+      @pay(@saddle_price())
+      @crossing.raise_capacity(@crossing.capacity + prices.jars_per_saddle)
+    }
+    :toggle_depot(mile) => {
+      if @plan.depots.has(mile) { @plan.remove_depot(mile) } else { @plan.place_depot(mile) }
+    }
+    :assign_camel(mile) => if not @plan.assign_camel(mile) { fail Refusal.no_spare_camel }
+    :release_camel(mile) => if not @plan.release_camel(mile) { fail Refusal.no_camel_on_route }
+  }
+}
+
+fn Expedition.pay(edit self, price: Size?) {
+  cost = price else fail Refusal.too_few_coins
+  @coins = Size.of(@coins - cost) else fail Refusal.too_few_coins
 }

@@ -32,3 +32,102 @@ test "a record gap is logged when it has been crossed, with its water" {
     hours: 8 * 4 + 4 * 8 + 2 * 12 + 14,
   }
 }
+
+test "each camel earns a coin a mile, which buys camels and saddles" {
+  var expedition = Expedition.new()
+  expedition.travel_to(23)
+  expect expedition.coins == 3 * 21
+  expect expedition.obey(:buy_camel) fails :too_few_coins
+
+  expedition.travel_to(211)
+  expedition.obey(:buy_saddles)
+  expedition.obey(:buy_camel)
+  expect expedition.coins == 3 * 209 - 400 - 80
+  expect expedition.crossing.capacity == 10 and expedition.plan.herd_size() == 4
+}
+
+test "a new camel joins at once if the herd is in camp, and otherwise at the next well" {
+  var expedition = Expedition.new()
+  expedition.travel_to(109)
+  expedition.obey(:buy_camel)
+  expect expedition.crossing.camels.size == 3
+
+  expedition.travel_to(113)
+  expect expedition.crossing.camels.size == 4
+  expedition.obey(:buy_camel)
+  expect expedition.crossing.camels.size == 5
+}
+
+test "a route can't have more camels than the herd, or fewer than none" {
+  var expedition = Expedition.new()
+  expect expedition.obey(:release_camel(2)) fails :no_camel_on_route
+  for _ in 0..3 { expedition.obey(:assign_camel(2)) }
+  expect expedition.obey(:assign_camel(4)) fails :no_spare_camel
+}
+
+// Watches from outside. It sees only where the camels are and what they carry, and keeps its own
+// count of the sand and of the water that has gone.
+type Witness { sand: Map<Int, Int> = Map(), miles_walked: Int = 0 }
+
+fn Witness.watch_hour(edit self, edit expedition: Expedition) {
+  before = copy expedition.crossing
+  is_record = expedition.is_at_record_gap()
+  expedition.pass_hour()
+  expect before.camels.any(walker => not walker.is_resting())
+
+  has_arrived = expedition.crossing.gap != before.gap
+  for index, was in before.camels {
+    if was.is_resting() { continue }
+    now = expedition.crossing.camels[index]
+    mile = if has_arrived { before.gap.width } else { now.mile }
+    expect (mile - was.mile).abs() == 1 and was.water >= 1
+    expect now.water <= expedition.crossing.capacity
+    @miles_walked += 1
+    if mile == 0 or mile == before.gap.width { continue }
+
+    // Jars that were put down in this same hour don't count.
+    taken = now.water - (was.water - 1)
+    expect taken <= before.piles[mile].jars
+    @sand.get_or_insert(mile, 0) -= taken
+    expect (@sand.get(mile) else 0) >= 0
+  }
+
+  if not has_arrived { return }
+  if is_record {
+    abandoned = @sand.values().sum()
+    expect expedition.log.last()?.jars_abandoned == abandoned
+    expect expedition.log.last()?.jars_spent == @miles_walked + abandoned
+  }
+
+  self = Witness {}
+}
+
+type Near = Int where 1 <= it <= 12
+type Pause = Int where 0 <= it <= 40
+type Step = wait(Pause) | camel | saddles | depot(Near) | assign(Near) | release(Near)
+
+test "whatever is ordered, and whenever, nobody goes thirsty and the herd gets across" (
+  steps: List<Step>,
+) {
+  var expedition = Expedition.new(), witness = Witness {}
+  expedition.travel_to(113)
+  expedition.coins = 2000
+  for step in steps {
+    order: Order = match step {
+      :wait(hours) => {
+        for _ in 0..hours { witness.watch_hour(edit expedition) }
+        continue
+      }
+      :camel => :buy_camel
+      :saddles => :buy_saddles
+      :depot(mile) => :toggle_depot(mile)
+      :assign(mile) => :assign_camel(mile)
+      :release(mile) => :release_camel(mile)
+    }
+
+    expedition.obey(order) catch Refusal(_) {}
+  }
+
+  while expedition.crossing.gap.start < 127 { witness.watch_hour(edit expedition) }
+  expect expedition.log[5].width == 14
+}
