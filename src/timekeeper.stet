@@ -1,0 +1,43 @@
+// Turns the time on the computer's clock into hours on the road.
+
+// How long an hour on the road takes at the ordinary pace.
+const hour_length = 250ms
+
+// If the clock has moved on by more than this between two readings, the program wasn't running.
+const longest_frame = 5s
+
+pub table Pace | factor: Int {
+  ordinary     | 1
+  brisk        | 4
+  fast         | 16
+  flat_out     | 64
+}
+
+pub type Timekeeper {
+  pub pace: Pace = :ordinary,
+  pub is_paused: Bool = false,
+  last_reading: Moment,
+  unplayed: Duration = 0s,  // at the ordinary pace
+}
+
+pub fn Timekeeper.new(start: Moment) -> Timekeeper { Timekeeper { last_reading: start } }
+
+pub fn Timekeeper.speed_up(edit self) { @pace = Pace.all.get(Int(@pace) + 1) else @pace }
+pub fn Timekeeper.slow_down(edit self) { @pace = Pace.all.get(Int(@pace) - 1) else @pace }
+
+// An absence passes at the ordinary pace, and a clock that has been set back passes no time.
+pub fn Timekeeper.read_clock(edit self, now: Moment) {
+  passed = now - @last_reading
+  @last_reading = now
+  if @is_paused or passed < 0s { return }
+  @unplayed += if passed > longest_frame { passed } else { passed * @pace.factor }
+}
+
+pub fn Timekeeper.hours_due(self) -> Int { @unplayed.ms() / hour_length.ms() }
+
+// Returns how many hours to play now, and keeps any beyond `limit` for later.
+pub fn Timekeeper.take_hours(edit self, limit: Size) -> Int {
+  hours = min(@hours_due(), limit)
+  @unplayed -= hour_length * hours
+  hours
+}
