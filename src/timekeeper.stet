@@ -41,3 +41,8 @@ pub fn Timekeeper.take_hours(edit self, limit: Size) -> Int {
   @unplayed -= hour_length * hours
   hours
 }
+
+// How much of the next hour has passed, from 0 to 1.
+pub fn Timekeeper.hour_progress(self) -> F64 {
+  F64(@unplayed.ms() % hour_length.ms()) / F64(hour_length.ms())
+}

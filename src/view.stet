@@ -4,6 +4,7 @@ import extra/tui { Run, Style }
 import ./app { App }
 import ./expedition { Expedition, Record }
 import ./prices
+import ./scene
 import ./timekeeper { Timekeeper }
 
 const frame_time = 50ms
@@ -15,6 +16,10 @@ pub fn show(edit app: App, now: Moment) {
   if ui.every("frame", frame_time) { app.tick(now) }
 
   header(app.expedition, app.timekeeper)
+  ui.canvas(height: :fixed(scene.min_rows), (edit frame) => {
+    scene.draw(edit frame, app.expedition, app.timekeeper.hour_progress())
+  })
+
   status_line(edit app)
   ui.panel("Log of record gaps", height: :fill, () => latest_records(app.expedition.log))
   shop(app.expedition)

@@ -1,0 +1,34 @@
+// The picture, as text, some hours after the caravan reached this well.
+fn picture(well: Int, hours: Int, progress: F64 = 0.0) -> List<Text> {
+  var expedition = Expedition.new(), frame = Frame.new((80, min_rows))
+  for mile in [2, 2, 4] { expedition.obey(:assign_camel(mile)) }
+  while expedition.crossing.gap.start < well { expedition.pass_hour() }
+  for _ in 0..hours { expedition.pass_hour() }
+  draw(edit frame, expedition, progress)
+  frame.text().lines().map(line => "{line}")
+}
+
+test "wells are drawn at the primes, four columns to a mile, with their numbers" {
+  rows = picture(5, 0)
+  expect rows[7].words().list() == ["2", "3", "5", "7", "11", "13", "17", "19"]
+  wells =
+    List.filled_by(80, column => column).filter(column => rows[6].char_list().get(column) == '≈')
+  expect wells == [2, 3, 5, 7, 11, 13, 17, 19].map(mile => mile * 4)
+}
+
+test "the player's depots and the guide's are marked, above their jars" {
+  // Four loads of 4 have reached the first depot, and the shuttle to the second has taken 2.
+  rows = picture(113, 7)
+  expect rows[6].contains("▲") and rows[6].contains("△")
+  expect rows[7].words().list() == ["109", "113", "14", "4", "0", "127"]
+}
+
+test "shuttles face the way that they're walking, and move between hours" {
+  expect picture(113, 1)[4].contains(facing_out[0])
+  expect picture(113, 2)[2].contains(facing_home[0])
+  expect picture(113, 2, 0.5)[2] != picture(113, 2)[2]
+}
+
+test "a wide gap is shown whole" {
+  expect picture(1129, 300)[7].contains("1,129") and picture(1129, 300)[7].contains("1,151")
+}
