@@ -1,5 +1,8 @@
 // The state of the interface, and what the player can do to it.
 import ./expedition { Expedition, Order, Refusal }
+import ./lookout { Lookout }
+import ./plan { Offset }
+import ./road { Gap }
 import ./timekeeper { Timekeeper }
 
 // A long absence is played this many hours at a time, so that keys still work.
@@ -8,12 +11,15 @@ const hours_per_frame = 50_000
 pub type App {
   pub readonly expedition: Expedition,
   pub timekeeper: Timekeeper,
+  lookout: Lookout,
+  pub readonly cursor: Offset = 2,
   pub notice: Text = "",  // shown for a few seconds
 }
 
 // `played_to` is the time up to which the expedition has been played.
 pub fn App.new(take expedition: Expedition, played_to: Moment) -> App {
-  App { expedition, timekeeper: Timekeeper.new(played_to) }
+  lookout = Lookout.new(expedition)
+  App { expedition, timekeeper: Timekeeper.new(played_to), lookout }
 }
 
 pub fn App.tick(edit self, now: Moment) {
@@ -21,12 +27,27 @@ pub fn App.tick(edit self, now: Moment) {
   was_at_record_gap = @expedition.is_at_record_gap()
   @timekeeper.read_clock(now)
   for _ in 0..@timekeeper.take_hours(hours_per_frame) { @expedition.pass_hour() }
+  @lookout.look_ahead(@expedition)
 
   // A record gap is worth watching, and planning for.
   if @expedition.is_at_record_gap() and (not was_at_record_gap or @expedition.log.size > records) {
     @timekeeper.pace = :ordinary
   }
 }
+
+// The gap on which the plan is tried. Until the next record is in sight, that's the last one.
+pub fn App.planning_gap(self) -> Gap {
+  if @lookout.next_record(@expedition) is some(gap) { return gap }
+  record = @expedition.log.last() else return @expedition.crossing.gap
+  Gap.after(record.start) else panic("a record gap starts at a well")
+}
+
+// The cursor can reach every dry mile of that gap, and every depot.
+pub fn App.last_mile(self) -> Offset {
+  max(max(@planning_gap().width - 1, @cursor), @expedition.plan.depots.last() else 1)
+}
+
+pub fn App.move_cursor(edit self, miles: Int) { @cursor = (@cursor + miles).clamp(1, @last_mile()) }
 
 pub fn App.give(edit self, order: Order) {
   @notice.clear()

@@ -8,8 +8,9 @@ import ./supply_line
 pub data Workload {
   mile: Offset,
   trips: Size,
-  camels: Size,  // 0 if it's left to the guide
-  hours: Size,   // of walking, for each of those camels or for the guide
+  camels: Size,              // 0 if it's left to the guide
+  hours: Size,               // of walking, for each of those camels or for the guide
+  is_slowest: Bool = false,  // whether it holds up the crossing
 }
 
 pub data Forecast {
@@ -33,9 +34,14 @@ pub fn of_plan(plan: Plan, gap: Gap, capacity: Size, stride: Offset) -> Forecast
     depots.push(Workload { mile: depot.mile, trips: depot.trips, camels, hours })
   }
 
+  stocking_hours = max(guide_hours, route_hours)
+  for edit depot in depots {
+    depot.is_slowest = stocking_hours == if depot.camels == 0 { guide_hours } else { depot.hours }
+  }
+
   // Every shuttle leaves the well full, and so does each camel when it crosses.
   loads = needed.sum(depot => depot.trips) + plan.herd_size()
-  Forecast { depots, jars: loads * capacity, min_hours: max(guide_hours, route_hours) + gap.width }
+  Forecast { depots, jars: loads * capacity, min_hours: stocking_hours + gap.width }
 }
 
 // If it is, the jars and the hours are too low.

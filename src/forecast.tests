@@ -16,7 +16,7 @@ test "the forecast shows each depot's trips, and who makes them" {
   forecast = of_plan(plan_of([2, 2, 4]), gap_after(113), 8, stride: 2)
   expect forecast.depots == [
     Workload { mile: 2, trips: 8, camels: 2, hours: 16 },
-    Workload { mile: 4, trips: 4, camels: 1, hours: 32 },
+    Workload { mile: 4, trips: 4, camels: 1, hours: 32, is_slowest: true },
     Workload { mile: 6, trips: 2, camels: 0, hours: 24 },
   ]
   expect forecast.jars == 136 and forecast.min_hours == 46 and not forecast.is_countless()

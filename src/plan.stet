@@ -20,6 +20,9 @@ pub fn Plan.herd_size(self) -> Size { @routes.size }
 pub fn Plan.spare_camels(self) -> Size { @routes.count(route => route is none) }
 pub fn Plan.camels_on(self, mile: Offset) -> Size { @routes.count(route => route == mile) }
 
+// The same herd, with everything left to the guide.
+pub fn Plan.without_depots(self) -> Plan { Plan { routes: List.filled(@routes.size, none) } }
+
 pub fn Plan.add_camel(edit self) { @routes.push(none) }
 
 pub fn Plan.place_depot(edit self, mile: Offset) {

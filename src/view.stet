@@ -3,6 +3,7 @@ import extra/term_ui as ui
 import extra/tui { Run, Style }
 import ./app { App }
 import ./expedition { Expedition, Record }
+import ./plan_panel
 import ./prices
 import ./scene
 import ./timekeeper { Timekeeper }
@@ -21,6 +22,7 @@ pub fn show(edit app: App, now: Moment) {
   })
 
   status_line(edit app)
+  plan_panel.show(edit app)
   ui.panel("Log of record gaps", height: :fill, () => latest_records(app.expedition.log))
   shop(app.expedition)
 
@@ -30,7 +32,9 @@ pub fn show(edit app: App, now: Moment) {
   if ui.is_pressed(:char('-')) { app.timekeeper.slow_down() }
   if ui.is_pressed(:char('p')) { app.timekeeper.is_paused = not app.timekeeper.is_paused }
   if ui.is_pressed(:char('q')) { ui.quit() }
-  ui.label(" + - pace  p pause  q quit", style: Style { dim: true })
+  ui.label(" ←→ mile  space depot  ↑↓ camels  + - pace  p pause  q quit", style: Style {
+    dim: true,
+  })
 }
 
 fn header(expedition: Expedition, timekeeper: Timekeeper) {

@@ -1,6 +1,11 @@
 // A Session runs the view with no terminal.
 import extra/tui { Frame }
 
+const up = "\x1b[A"
+const down = "\x1b[B"
+const right = "\x1b[C"
+const left = "\x1b[D"
+
 const start = Moment.from_ms(1_800_000_000_000)
 
 type Player { app: App, session: ui.Session, now: Moment = start }
@@ -67,4 +72,51 @@ test "c and s buy a camel and saddles, or say why not for a few seconds" {
     .contains("147 coins  [c] camel no. 5: 120  [s] saddles, 10→12 jars: 600")
   expect player.press("s").contains("can't afford")
   expect not player.wait(5).contains("can't afford")
+}
+
+// The words after the title in a row of the plan.
+fn plan_row(screen: Str, title: Str) -> Text {
+  row = screen.lines().first_where(line => line.starts_with("│ {title}")) else panic("no {title}")
+  row.words().filter(word => word != "│" and word != "·")[1..].join(" ")
+}
+
+test "at first the plan is all the guide's, and is tried on the first gap that needs one" {
+  var player = player_at(2)
+  screen = player.screen()
+  expect screen.contains("Plan, tried on the 14-mile gap at mile 113")
+  expect plan_row(screen, "mile") == "△2 △4 △6 (≈)" and plan_row(screen, "trips") == "8 4 2"
+  expect plan_row(screen, "camels") == "guide guide guide"
+  expect screen.contains("136 jars, 102+ h") and screen.contains("3 of 3 camels spare")
+}
+
+test "the arrows set routes, and the forecast follows" {
+  var player = player_at(2)
+  screen = player.press("{up}{up}{right}{right}{up}")
+  expect plan_row(screen, "mile") == "▲2 ▲4 △6 (≈)" and plan_row(screen, "camels") == "2 1 guide"
+  expect screen.contains("136 jars, 46+ h  (no plan: 136 jars, 102+ h)")
+  expect player.press(up).contains("No camel is spare")
+  expect plan_row(player.press(down), "camels") == "2 guide guide"
+  expect player.press(down).contains("No camel shuttles")
+}
+
+test "Space places a depot and takes it away" {
+  var player = player_at(2)
+  expect plan_row(player.press("{right} "), "mile") == "▲3 △5 △7 (≈)"
+  expect plan_row(player.press(" "), "mile") == "△2 +3 △4 △6 (≈)"
+}
+
+test "the cursor stays between the wells, and a depot that isn't needed lends its camels" {
+  var player = player_at(2)
+  _ = player.press(left.repeat(5))
+  expect player.app.cursor == 1
+  screen = player.press(right.repeat(20) + up)
+  expect plan_row(screen, "mile") == "△2 △4 △6 ▲13 (≈)"
+  expect plan_row(screen, "camels") == "guide guide 0+1 1"
+}
+
+test "the strip scrolls to the cursor" {
+  var player = player_at(1327)
+  expect not plan_row(player.screen(), "mile").contains("(≈)")
+  expect plan_row(player.press(right.repeat(40)), "mile").ends_with("+33 (≈)")
+  expect ui.highlighted_text(player.frame()).trim() == "+33"
 }
