@@ -23,16 +23,14 @@ pub fn App.new(take expedition: Expedition, played_to: Moment) -> App {
 }
 
 pub fn App.tick(edit self, now: Moment) {
-  records = @expedition.log.size
-  was_at_record_gap = @expedition.is_at_record_gap()
+  well = @expedition.crossing.gap.start
   @timekeeper.read_clock(now)
   for _ in 0..@timekeeper.take_hours(hours_per_frame) { @expedition.pass_hour() }
   @lookout.look_ahead(@expedition)
 
-  // A record gap is worth watching, and planning for.
-  if @expedition.is_at_record_gap() and (not was_at_record_gap or @expedition.log.size > records) {
-    @timekeeper.pace = :ordinary
-  }
+  // A record gap that needs depots is worth watching, and planning for.
+  gap = @expedition.crossing.gap
+  if gap.start != well and @lookout.next_record(@expedition) == gap { @timekeeper.pace = :ordinary }
 }
 
 // The gap on which the plan is tried. Until the next record is in sight, that's the last one.

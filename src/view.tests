@@ -56,9 +56,10 @@ test "p stops the clock and starts it again" {
   expect player.wait(1).contains("well 3 ")
 }
 
-test "a fast pace lasts until the next record gap, and can be chosen again there" {
-  var player = player_at(97)
+test "a fast pace lasts until a record gap needs depots, and can be chosen again there" {
+  var player = player_at(2)
   expect player.press("++-").contains("pace ×4")
+  expect player.wait(6).contains("pace ×4")
   screen = player.wait(2)
   expect screen.contains("Record gap of 14 from mile 113: stocking") and screen.contains("pace ×1")
   _ = player.press("+")
