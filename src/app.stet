@@ -8,11 +8,14 @@ import ./timekeeper { Timekeeper }
 // A long absence is played this many hours at a time, so that keys still work.
 const hours_per_frame = 50_000
 
+pub type Dialog = help | log(selected: Size)
+
 pub type App {
   pub readonly expedition: Expedition,
   pub timekeeper: Timekeeper,
   lookout: Lookout,
   pub readonly cursor: Offset = 2,
+  pub dialog: Dialog? = none,
   pub notice: Text = "",  // shown for a few seconds
 }
 
@@ -24,7 +27,7 @@ pub fn App.new(take expedition: Expedition, played_to: Moment) -> App {
 
 pub fn App.tick(edit self, now: Moment) {
   well = @expedition.crossing.gap.start
-  @timekeeper.read_clock(now)
+  if @dialog is some(:help) { @timekeeper.skip_to(now) } else { @timekeeper.read_clock(now) }
   for _ in 0..@timekeeper.take_hours(hours_per_frame) { @expedition.pass_hour() }
   @lookout.look_ahead(@expedition)
 

@@ -32,6 +32,7 @@ fn run_on_screen(edit app: App) -> ui.Ending {
 fn main() -> u8 {
   _ = cli.read<Options>("wells") catch e { return cli.report(e) }
   var app = App.new(Expedition.new(), Clock.now())
+  app.dialog = :help
   ending = run_on_screen(edit app) catch e {
     return io.report(1, "wells: can't use the terminal: {e}")
   }

@@ -33,6 +33,8 @@ pub fn Timekeeper.read_clock(edit self, now: Moment) {
   @unplayed += if passed > longest_frame { passed } else { passed * @pace.factor }
 }
 
+pub fn Timekeeper.skip_to(edit self, now: Moment) { @last_reading = now }
+
 pub fn Timekeeper.hours_due(self) -> Int { @unplayed.ms() / hour_length.ms() }
 
 // Returns how many hours to play now, and keeps any beyond `limit` for later.

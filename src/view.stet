@@ -2,15 +2,35 @@
 import extra/term_ui as ui
 import extra/tui { Run, Style }
 import ./app { App }
-import ./expedition { Expedition, Record }
+import ./expedition { Expedition }
+import ./log_view
 import ./plan_panel
 import ./prices
 import ./scene
+import ./supply_line
 import ./timekeeper { Timekeeper }
 
 const frame_time = 50ms
 const notice_time = 4s
 const highlight = Style { color: :yellow, bold: true }
+
+const instructions = """
+  There's water at every prime-numbered mile, and none between. A camel
+  drinks a jar a mile. If a gap is wider than its load, camels shuttle
+  jars from the well to depots in the sand, until the herd can cross.
+
+    ← →     choose a mile past the well
+    Space   place a depot there (▲), or take it away
+    ↑ ↓     put a camel on the route to that depot, or take one off
+    c       buy a camel, which works a route and earns a coin a mile
+    s       buy larger saddles for the whole herd
+
+  Your plan is used in every gap. Where it falls short, the guide adds
+  depots (△) and leads one camel at a time. That works, but it's slow.
+
+  Close depots waste less water, and the nearest need the most trips.
+  The hours in red show what's holding you up.
+  """
 
 // This runs again after every key or timer, so change the state only inside a handler.
 pub fn show(edit app: App, now: Moment) {
@@ -23,7 +43,7 @@ pub fn show(edit app: App, now: Moment) {
 
   status_line(edit app)
   plan_panel.show(edit app)
-  ui.panel("Log of record gaps", height: :fill, () => latest_records(app.expedition.log))
+  log_view.show_latest(app.expedition.log)
   shop(app.expedition)
 
   if ui.is_pressed(:char('c')) { app.give(:buy_camel) }
@@ -31,10 +51,19 @@ pub fn show(edit app: App, now: Moment) {
   if ui.is_pressed(:char('+')) or ui.is_pressed(:char('=')) { app.timekeeper.speed_up() }
   if ui.is_pressed(:char('-')) { app.timekeeper.slow_down() }
   if ui.is_pressed(:char('p')) { app.timekeeper.is_paused = not app.timekeeper.is_paused }
+  if ui.is_pressed(:char('l')) { app.dialog = :log(0) }
+  if ui.is_pressed(:char('?')) { app.dialog = :help }
   if ui.is_pressed(:char('q')) { ui.quit() }
-  ui.label(" ←→ mile  space depot  ↑↓ camels  + - pace  p pause  q quit", style: Style {
-    dim: true,
-  })
+  ui.label(
+    " ←→ mile  space depot  ↑↓ camels  + - pace  p pause  l log  ? help  q quit",
+    style: Style { dim: true },
+  )
+
+  match app.dialog {
+    some(:help) => help_dialog(edit app)
+    some(:log(selected)) => log_dialog(edit app, selected)
+    none => {}
+  }
 }
 
 fn header(expedition: Expedition, timekeeper: Timekeeper) {
@@ -60,20 +89,10 @@ fn activity(expedition: Expedition) -> Text {
   kind = if expedition.is_at_record_gap() { "Record gap" } else { "Gap" }
   gap = "{kind} of {crossing.gap.width} from mile {crossing.gap.start.with_commas()}"
   if crossing.has_herd_left() { return "{gap}: on the march." }
-  "{gap}: stocking depots, {crossing.drawn.with_commas()} jars drawn."
-}
-
-fn latest_records(log: [Record]) {
-  ui.with_size((_, rows) => {
-    for record in log.last_items(rows) { ui.label(describe(record)) }
-  })
-}
-
-fn describe(record: Record) -> Text {
-  width = "{record.width}".pad_start(3)
-  jars = record.jars_spent.with_commas()
-  time = "{record.hours.with_commas()} h"
-  "{width} from mile {record.start.with_commas()}: {jars} jars, {record.camels} camels, {time}"
+  depots = supply_line.survey(crossing, expedition.plan.depots, expedition.guide.stride)
+  trips = depots.sum(depot => depot.trips)
+  to_go = if trips >= supply_line.countless { "countless" } else { trips.with_commas() }
+  "{gap}: {crossing.drawn.with_commas()} jars drawn, trips to go: {to_go}."
 }
 
 fn shop(expedition: Expedition) {
@@ -93,4 +112,24 @@ fn offer(key: Char, item: Str, price: Size?, coins: Size) -> Run {
   cost = price else return Run { text: "" }
   style = if cost <= coins { Style { color: :green, bold: true } } else { Style {} }
   Run { text: "  [{key}] {item}: {cost.with_commas()}", style }
+}
+
+fn help_dialog(edit app: App) {
+  ui.dialog("help", "Wells at the Primes", width: :fixed(80), () => {
+    ui.scroll("instructions", height: :fit, () => ui.text(instructions))
+    dialog_keys(edit app)
+  })
+}
+
+fn log_dialog(edit app: App, selected: Size) {
+  ui.dialog("log", log_view.title, width: :percent(100), height: :percent(100), () => {
+    app.dialog = :log(log_view.show_all(app.expedition.log, selected))
+    dialog_keys(edit app)
+  })
+}
+
+fn dialog_keys(edit app: App) {
+  if ui.is_pressed(:enter, help: "carry on") or ui.is_pressed(:escape) { app.dialog = none }
+  if ui.is_pressed(:char('q'), help: "quit") { ui.quit() }
+  ui.key_help()
 }

@@ -45,7 +45,7 @@ test "the expedition moves by itself, and its records appear in the log" {
   expect player.screen().contains("Record gap of 1 from mile 2: on the march.")
   screen = player.wait(7)
   expect screen.contains("day 2 · well 10") and screen.contains("Gap of 2 from mile 29")
-  expect screen.contains("6 from mile 23: 18 jars, 3 camels, 6 h")
+  expect screen.contains("Gap of 6 from mile 23: crossed for 18 jars in 6 hours.")
 }
 
 test "p stops the clock and starts it again" {
@@ -61,7 +61,8 @@ test "a fast pace lasts until a record gap needs depots, and can be chosen again
   expect player.press("++-").contains("pace ×4")
   expect player.wait(6).contains("pace ×4")
   screen = player.wait(2)
-  expect screen.contains("Record gap of 14 from mile 113: stocking") and screen.contains("pace ×1")
+  expect screen.contains("Record gap of 14 from mile 113: 16 jars drawn, trips to go: 12.")
+    and screen.contains("pace ×1")
   _ = player.press("+")
   expect player.wait(1).contains("pace ×4")
 }
@@ -120,4 +121,34 @@ test "the strip scrolls to the cursor" {
   expect not plan_row(player.screen(), "mile").contains("(≈)")
   expect plan_row(player.press(right.repeat(40)), "mile").ends_with("+33 (≈)")
   expect ui.highlighted_text(player.frame()).trim() == "+33"
+}
+
+test "the help fits the screen, and stops the clock while it's open" {
+  var player = player_at(2)
+  screen = player.press("?")
+  for line in instructions.lines() { expect screen.contains(line) }
+  _ = player.wait(3)
+  expect player.app.expedition.hour == 0
+  expect not player.press("\r").contains("carry on")
+  _ = player.wait(1)
+  expect player.app.expedition.hour == 4
+}
+
+test "l shows the whole log, and its arrows don't change the plan" {
+  var player = player_at(127)
+  expect player.press("l{down}{down}{up}").contains("Left in sand")
+  expect ui.highlighted_text(player.frame()).words().list() == ["8", "89", "24", "0", "3", "8"]
+  expect player.app.expedition.plan.depots.is_empty()
+  expect not player.press("\r").contains("Left in sand")
+}
+
+test "any keys can be pressed on a screen of any size" (columns: u8, rows: u8, choices: List<u8>) {
+  var player = player_at(113)
+  player.session.resize((Int(columns), Int(rows % 50)))
+  _ = player.frame()
+  for choice in choices.first_items(20) {
+    events = player.session.active_events()
+    player.session.send_event(events[choice % events.size])
+    _ = player.wait(1)
+  }
 }

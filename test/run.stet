@@ -29,7 +29,9 @@ fn main() {
   :started(child) = exec.start(program, options) else panic("it didn't start")
   terminal = Exec.stream(child, :input) else panic("it has no terminal")
   var screen = tui.Pane.new(80, 24, 0)
-  wait_for(terminal, edit screen, "from mile 3: 6 jars")
+  wait_for(terminal, edit screen, "carry on")
+  terminal.add("\r".bytes)
+  wait_for(terminal, edit screen, "from mile 3: crossed for 6 jars")
   terminal.add("p".bytes)
   wait_for(terminal, edit screen, "paused")
   terminal.add("q".bytes)

@@ -1,0 +1,44 @@
+// The log of record gaps: its latest lines on the main screen, and the whole of it in a dialog.
+import extra/term_ui as ui
+import ./expedition { Record }
+
+pub const title = "Log of record gaps"
+
+const columns = [
+  ui.TableColumn { title: "Gap", width: :fixed(3), align: :right },
+  ui.TableColumn { title: "From mile", align: :right },
+  ui.TableColumn { title: "Jars spent", align: :right },
+  ui.TableColumn { title: "Left in sand", align: :right },
+  ui.TableColumn { title: "Camels", width: :fixed(7), align: :right },
+  ui.TableColumn { title: "Hours", align: :right },
+]
+
+pub fn show_latest(log: [Record]) {
+  ui.panel(title, height: :fill, padding: (1, 0), () => ui.with_size((_, rows) => {
+    for record in log.last_items(rows) { ui.label(describe(record)) }
+  }))
+}
+
+fn describe(record: Record) -> Text {
+  gap = "Gap of {record.width} from mile {record.start.with_commas()}"
+  hours = if record.hours == 1 { "1 hour" } else { "{record.hours.with_commas()} hours" }
+  "{gap}: crossed for {record.jars_spent.with_commas()} jars in {hours}."
+}
+
+// Shows the newest first, and returns the row that's selected.
+pub fn show_all(log: [Record], selected: Size) -> Size {
+  ui.table_list("log", columns, log.size, selected, (row, column) => {
+    ui.label(figures(log[log.size - 1 - row])[column].with_commas(), align: :right)
+  })
+}
+
+fn figures(record: Record) -> [Size; 6] {
+  [
+    record.width,
+    record.start,
+    record.jars_spent,
+    record.jars_abandoned,
+    record.camels,
+    record.hours,
+  ]
+}
