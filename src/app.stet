@@ -39,8 +39,7 @@ pub fn App.tick(edit self, now: Moment) {
 // The gap on which the plan is tried. Until the next record is in sight, that's the last one.
 pub fn App.planning_gap(self) -> Gap {
   if @lookout.next_record(@expedition) is some(gap) { return gap }
-  record = @expedition.log.last() else return @expedition.crossing.gap
-  Gap.after(record.start) else panic("a record gap starts at a well")
+  @expedition.log.last()?.gap else @expedition.crossing.gap
 }
 
 // The cursor can reach every dry mile of that gap, and every depot.

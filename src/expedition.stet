@@ -18,9 +18,8 @@ pub type Refusal = too_few_coins | no_spare_camel | no_camel_on_route
 
 // The crossing of a gap that was wider than all of those before it.
 pub data Record {
-  start: Size,
-  width: Size,
-  jars_spent: Size,      // all that were drawn from the well at `start`
+  gap: Gap,
+  jars_spent: Size,      // all that were drawn from the well before it
   jars_abandoned: Size,  // the part of those that stayed in the sand
   camels: Size,
   hours: Size,
@@ -38,7 +37,7 @@ pub type Expedition {
 }
   claim 1 <= @crossing.camels.size <= @plan.routes.size
   claim @guide.stride * 2 < @crossing.capacity and @camped_at <= @hour
-  claim every i in 1..@log.size { @log[i - 1].width < @log[i].width }
+  claim every i in 1..@log.size { @log[i - 1].gap.width < @log[i].gap.width }
 
 pub fn Expedition.new() -> Expedition {
   claim result.crossing.gap.start == 2 and result.log.is_empty()
@@ -62,17 +61,17 @@ pub fn camp_before(gap: Gap, capacity: Size, plan: Plan) -> Crossing {
 }
 
 // The width of the widest gap that has been crossed.
-pub fn Expedition.record_width(self) -> Size { @log.last()?.width else 0 }
+pub fn Expedition.record_width(self) -> Size { @log.last()?.gap.width else 0 }
 
 pub fn Expedition.is_at_record_gap(self) -> Bool {
-  claim result == @log.all(record => record.width < @crossing.gap.width)
+  claim result == @log.all(record => record.gap.width < @crossing.gap.width)
 
   @crossing.gap.width > @record_width()
 }
 
 pub fn Expedition.pass_hour(edit self) {
   spec gap = (old @crossing).gap
-  spec is_record = (old @log).all(record => record.width < gap.width)
+  spec is_record = (old @log).all(record => record.gap.width < gap.width)
   claim @hour == old @hour + 1
 
   // It stays in its gap or moves on to the very next one.
@@ -83,7 +82,7 @@ pub fn Expedition.pass_hour(edit self) {
   claim if @crossing.gap != gap and is_record {
     @log.last() is some(entry)
       and @log == old @log + [entry]
-      and (entry.start, entry.width) == (gap.start, gap.width)
+      and entry.gap == gap
       and entry.jars_spent == old @crossing.drawn
   } else {
     @log == old @log
@@ -107,8 +106,7 @@ pub fn Expedition.pass_hour(edit self) {
 
 fn Expedition.log_entry(self) -> Record {
   Record {
-    start: @crossing.gap.start,
-    width: @crossing.gap.width,
+    gap: @crossing.gap,
     jars_spent: @crossing.drawn,
     jars_abandoned: @crossing.piles.sum(pile => pile.jars),
     camels: @crossing.camels.size,

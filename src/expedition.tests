@@ -11,7 +11,7 @@ test "the caravan walks from well to well at a mile an hour" {
 test "left alone, it logs the known record gaps" {
   var expedition = Expedition.new()
   expedition.travel_to(1151)
-  expect expedition.log.map(record => (record.start, record.width))
+  expect expedition.log.map(record => (record.gap.start, record.gap.width))
     == [(2, 1), (3, 2), (7, 4), (23, 6), (89, 8), (113, 14), (523, 18), (887, 20), (1129, 22)]
 }
 
@@ -24,8 +24,7 @@ test "a record gap is logged when it has been crossed, with its water" {
   // The guide makes 8, 4 and 2 trips to miles 2, 4 and 6, each of which is left with 2 jars over.
   expedition.travel_to(127)
   expect expedition.log[5] == Record {
-    start: 113,
-    width: 14,
+    gap: Gap.after(113) else panic("113 is prime"),
     jars_spent: (14 + 3) * 8,
     jars_abandoned: 6,
     camels: 3,
@@ -129,5 +128,5 @@ test "whatever is ordered, and whenever, nobody goes thirsty and the herd gets a
   }
 
   while expedition.crossing.gap.start < 127 { witness.watch_hour(edit expedition) }
-  expect expedition.log[5].width == 14
+  expect expedition.log[5].gap.width == 14
 }

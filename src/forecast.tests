@@ -42,7 +42,7 @@ test "the jars are exactly those that the log records, and the hours are no more
   for mile in routes { actual.obey(:assign_camel(mile)) }
   while actual.crossing.gap.start < 127 { actual.pass_hour() }
   for record in actual.log {
-    forecast = of_plan(actual.plan, gap_after(record.start), 8, stride: 2)
+    forecast = of_plan(actual.plan, record.gap, 8, stride: 2)
     expect record.jars_spent == forecast.jars and record.hours >= forecast.min_hours
   }
 }

@@ -20,7 +20,7 @@ pub fn show_latest(log: [Record]) {
 }
 
 fn describe(record: Record) -> Text {
-  gap = "Gap of {record.width} from mile {record.start.with_commas()}"
+  gap = "Gap of {record.gap.width} from mile {record.gap.start.with_commas()}"
   hours = if record.hours == 1 { "1 hour" } else { "{record.hours.with_commas()} hours" }
   "{gap}: crossed for {record.jars_spent.with_commas()} jars in {hours}."
 }
@@ -34,8 +34,8 @@ pub fn show_all(log: [Record], selected: Size) -> Size {
 
 fn figures(record: Record) -> [Size; 6] {
   [
-    record.width,
-    record.start,
+    record.gap.width,
+    record.gap.start,
     record.jars_spent,
     record.jars_abandoned,
     record.camels,
