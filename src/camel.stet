@@ -1,4 +1,5 @@
 // One camel, and the trip that it's on. A camel drinks one jar for each mile that it walks.
+import json { Json }
 
 // A place on a trip where the camel takes jars from the sand or leaves them there.
 pub data Stop { mile: Size, arrives_with: Size, leaves_with: Size }
@@ -14,6 +15,8 @@ pub type Camel {
 }
   // It has exactly the water for each leg of its trip, and ends the trip with none to spare.
   claim if @stops.is_empty() { @water == 0 } else { is_provisioned(@mile, @water, @stops) }
+
+pub Camel is Json
 
 // Whether a camel that leaves `mile` with this much water gets to `stop` with what's planned.
 fn reaches(mile: Size, water: Size, stop: Stop) -> Bool {

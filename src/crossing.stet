@@ -1,5 +1,6 @@
 // The herd and the jars in one gap. This module decides whether a trip is safe, and knows nothing
 // about which trips are useful. Its miles count from the well at the start of the gap.
+import json { Json }
 import ./camel { Camel, Stop }
 import ./road { Gap, is_prime }
 
@@ -24,17 +25,21 @@ pub type Crossing {
   claim every camel in @camels { fits(camel, @gap.width, @capacity) }
 
   // Two camels never count on the same jar, and none counts on a jar that isn't there.
+  // allow(slow-guard): a gap has a few hundred miles at most, and a herd a few dozen camels.
   claim every mile, pile in @piles {
     pile.reserved == @camels.sum(camel => taken_at(camel.stops, mile))
       and pile.reserved <= pile.jars
   }
 
+  // allow(slow-guard): as above.
   claim every mile, pile in @piles {
     pile.expected == @camels.sum(camel => left_at(camel.stops, mile))
   }
 
   // Every jar drawn has been drunk, is being carried or is in the sand.
   claim @drawn == @drunk + @camels.sum(camel => camel.water) + @piles.sum(pile => pile.jars)
+
+pub Crossing is Json
 
 spec fn taken_at(stops: [Stop], mile: Int) -> Int {
   stops.sum(stop => if stop.mile == mile { stop.jars_taken() } else { 0 })

@@ -1,5 +1,6 @@
 // The whole expedition: where it is, what it owns, and its log. It knows nothing about the screen
 // or the clock, and the same orders at the same hours always give the same result.
+import json { Json }
 import ./crossing { Crossing }
 import ./dispatch { Guide }
 import ./plan { Offset, Plan }
@@ -36,8 +37,11 @@ pub type Expedition {
   pub readonly log: List<Record> = [],
 }
   claim 1 <= @crossing.camels.size <= @plan.routes.size
+  claim if @guide.leading is some(led) { led < @crossing.camels.size }
   claim @guide.stride * 2 < @crossing.capacity and @camped_at <= @hour
   claim every i in 1..@log.size { @log[i - 1].gap.width < @log[i].gap.width }
+
+pub Expedition is Json
 
 pub fn Expedition.new() -> Expedition {
   claim result.crossing.gap.start == 2 and result.log.is_empty()

@@ -1,4 +1,5 @@
 // The player's standing orders, which apply to every gap that's too wide for one load.
+import json { Json }
 
 // A number of miles past the last well.
 pub type Offset = Size where it >= 1
@@ -10,9 +11,13 @@ pub type Plan {
   pub readonly routes: List<Offset?> = [],
 }
   claim every i in 1..@depots.size { @depots[i - 1] < @depots[i] }
+
+  // allow(slow-guard): there are a few dozen camels and depots.
   claim every route in @routes {
     if route is some(mile) { @depots.has(mile) }
   }
+
+pub Plan is Json
 
 pub fn Plan.new() -> Plan { Plan {} }
 

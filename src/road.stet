@@ -37,6 +37,14 @@ pub type Gap { pub readonly start: Size, pub readonly width: Size }
   claim @width >= 1 and is_prime(@start) and is_prime(@start + @width)
   claim every mile in @start + 1..@start + @width { not is_prime(mile) }
 
+// A gap is saved as its first mile, and measured again when it's read.
+pub Gap is StandIn {
+  rejection = "must be a mile that has a well"
+
+  fn stand_in(self) -> Size { @start }
+  fn from_stand_in(take start: Size) -> Gap? { Gap.after(start) }
+}
+
 // Returns the gap that starts at this mile, or none if there's no well there.
 pub fn Gap.after(mile: Size) -> Gap? {
   claim (result is not none) == is_prime(mile)

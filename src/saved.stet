@@ -1,0 +1,22 @@
+// The expedition as it's kept between runs. Reading it tests all of the claims on its types, so an
+// edited file can't strand a camel or promise a jar twice.
+import io
+import json { Json }
+import ./expedition { Expedition }
+
+pub data Saved {
+  played_to: Moment,  // Any time since then is still to be played.
+  expedition: Expedition,
+}
+
+pub Saved is Json { is_saved = true }
+
+pub const file_name = "expedition.json"
+
+// Returns none if there's no expedition in this folder yet.
+pub fn load(folder: Path) -> Saved? {
+  contents = io.read("{folder}/{file_name}") catch io.Error { reason: :missing, .. } { return none }
+  json.decode_saved<Saved>(contents)
+}
+
+pub fn Saved.save(self, folder: Path) { io.save("{folder}/{file_name}", json.encode(self)) }
