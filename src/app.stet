@@ -3,6 +3,7 @@ import ./expedition { Expedition, Order, Refusal }
 import ./lookout { Lookout }
 import ./plan { Offset }
 import ./road { Gap }
+import ./saved { Saved }
 import ./timekeeper { Timekeeper }
 
 // A long absence is played this many hours at a time, so that keys still work.
@@ -10,19 +11,39 @@ const hours_per_frame = 50_000
 
 pub type Dialog = help | log(selected: Size)
 
+// How far the expedition had got when the player left it.
+type Visit { well: Size, records: Size }
+
 pub type App {
   pub readonly expedition: Expedition,
   pub timekeeper: Timekeeper,
   lookout: Lookout,
+  last_visit: Visit? = none,  // until the time since then has been played
   pub readonly cursor: Offset = 2,
   pub dialog: Dialog? = none,
   pub notice: Text = "",  // shown for a few seconds
 }
 
-// `played_to` is the time up to which the expedition has been played.
-pub fn App.new(take expedition: Expedition, played_to: Moment) -> App {
-  lookout = Lookout.new(expedition)
-  App { expedition, timekeeper: Timekeeper.new(played_to), lookout }
+pub fn App.begin(now: Moment) -> App {
+  var app = App.resume(Saved { played_to: now, expedition: Expedition.new() }, now)
+  app.dialog = :help
+  app
+}
+
+pub fn App.resume(saved: Saved, now: Moment) -> App {
+  expedition = saved.expedition
+  var timekeeper = Timekeeper.new(saved.played_to)
+  timekeeper.read_clock(now)
+  var app = App { expedition, timekeeper, lookout: Lookout.new(expedition) }
+  if timekeeper.hours_due() > 0 {
+    app.last_visit = Visit { well: expedition.crossing.gap.start, records: expedition.log.size }
+  }
+
+  app
+}
+
+pub fn App.to_saved(self) -> Saved {
+  Saved { played_to: @timekeeper.played_to(), expedition: @expedition }
 }
 
 pub fn App.tick(edit self, now: Moment) {
@@ -34,6 +55,12 @@ pub fn App.tick(edit self, now: Moment) {
   // A record gap that needs depots is worth watching, and planning for.
   gap = @expedition.crossing.gap
   if gap.start != well and @lookout.next_record(@expedition) == gap { @timekeeper.pace = :ordinary }
+
+  if @timekeeper.hours_due() == 0 and @last_visit.take() is some(visit) {
+    miles = (gap.start - visit.well).with_noun("mile")
+    records = (@expedition.log.size - visit.records).with_noun("record gap")
+    @notice = "While you were away, the caravan gained {miles} and crossed {records}."
+  }
 }
 
 // The gap on which the plan is tried. Until the next record is in sight, that's the last one.

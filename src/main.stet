@@ -1,42 +1,90 @@
-// wells
+// wells [FOLDER]
 //
-// Wells at the Primes, a game for the terminal.
+// Wells at the Primes, a game for the terminal. The expedition is saved in FOLDER as it goes, and
+// catches up on the time that it has missed when it's opened again.
 import cli
 import io
 import screen_io { ScreenIo }
+import settings
 import terminal
 import extra/term_ui as ui
 import ./app { App }
-import ./expedition { Expedition }
+import ./saved
 import ./view
 
 // Push a caravan along a desert road whose wells stand at the prime-numbered miles.
-data Options is cli.Cli {}
+data Options {
+  folder: cli.File?,  // where the expedition is kept, in place of ~/.local/state/wells
+}
+
+Options is cli.Cli { folder as "FOLDER" }
 
 // How long the program has to finish after a signal such as SIGTERM.
 const time_to_stop = 5s
+const save_interval = 2s
 
-// Takes over the terminal, runs the view until it ends, and then puts the terminal back.
-fn run_on_screen(edit app: App) -> ui.Ending {
+type Failure { message: LogLine }
+
+fn usual_folder() -> Path {
+  settings.path("XDG_STATE_HOME/wells")
+    else settings.path("HOME/.local/state/wells")
+    else fail settings.invalid("HOME", "it isn't set, so name a folder for the expedition")
+}
+
+// Two copies in one folder would each save over the other's orders.
+fn lock_folder(folder: Path) -> io.Lock {
+  io.make_folders(folder) catch e { fail Failure { message: "can't make the folder: {e}" } }
+  io.lock("{folder}/", wait: 0s) catch e {
+    if e.reason is :busy {
+      fail Failure { message: "that expedition is open somewhere else" }
+    }
+
+    fail Failure { message: "can't lock the folder: {e}" }
+  }
+}
+
+// The expedition goes on after a failure, and the save is tried again.
+fn autosave(folder: Path, edit app: App) {
+  if ui.every("save", save_interval) {
+    app.to_saved().save(folder) catch e { app.notice = "Not saved: {e}" }
+  }
+}
+
+fn play(folder: Path) -> ui.Ending {
+  _lock = lock_folder(folder)
+  previous = saved.load(folder) catch e {
+    fail Failure { message: "can't read the saved expedition, so it's been left as it is: {e}" }
+  }
+
+  now = Clock.now()
+  var app = if previous is some(found) { App.resume(found, now) } else { App.begin(now) }
   (ending, received) = terminal.full_screen(time_to_stop, screen => with ScreenIo = screen.io() {
-    ui.run(edit app, (edit draft, edit provider) => with ui.View = edit provider {
-      view.show(edit draft, Clock.now())
+    ui.run(edit app, ui.Options { uses_mouse: false }, (edit draft, edit provider) => {
+      with ui.View = edit provider {
+        view.show(edit draft, Clock.now())
+        autosave(folder, edit draft)
+      }
     })
-  })
+  }) catch e {
+    fail Failure { message: "can't use the terminal: {e}" }
+  }
 
   // If a signal stopped the program, it exits by that signal once main has returned.
   if received is some(signal) { Signals.exit_with_signal(signal) }
+
+  app.to_saved().save(folder) catch e { fail Failure { message: "can't save the expedition: {e}" } }
   ending
 }
 
 fn main() -> u8 {
-  _ = cli.read<Options>("wells") catch e { return cli.report(e) }
-  var app = App.new(Expedition.new(), Clock.now())
-  app.dialog = :help
-  ending = run_on_screen(edit app) catch e {
-    return io.report(1, "wells: can't use the terminal: {e}")
+  options = cli.read<Options>("wells") catch e { return cli.report(e) }
+  folder = if options.folder is some(named) {
+    named.path()
+  } else {
+    usual_folder() catch e { return io.report(2, "wells: {e}") }
   }
 
+  ending = play(folder) catch failure { return io.report(1, "wells: {failure.message}") }
   match ending {
     :quit => 0
     :interrupted => 130  // as a shell reports Ctrl-C

@@ -1,38 +1,122 @@
-// These tests run the real main on a fake terminal. Time is simulated, so waiting takes no time.
-import sockets { FakeSignals }
-import system { FakeEnv, FakeLog, FakeStdin, FakeStdout }
-import unix { FakeTerminal }
+// These tests run the real main on a simulated machine, where waiting takes no time.
+import json
+import tasks
+import extra/tui
+import server/scenarios {
+  HostProcess, becomes_true, read_file, run_command, start_command, write_file,
+}
+import ./expedition { Expedition }
+import ./saved { Saved }
 
-with Env = FakeEnv.new(),
-  Log = FakeLog.new(),
-  Signals = FakeSignals.new(),
-  Stdin = FakeStdin { input: [], stays_open: true },
-  Stdout, Console = FakeStdout.new(),
-  Terminal = FakeTerminal.new()
+const up = "\x1b[A"
+const save_file = "trek/expedition.json"
 
-test "q quits, and the terminal is put back" {
-  // If the q were lost, the program would rightly keep running.
-  run_as_written()
-  Stdin.after(1s, "+")
-  Stdin.after(2s, "q")
-  expect main() == 0 and Terminal.mode is :normal
-  expect Stdout.out.contains("Wells at the Primes")
+fn screen(game: HostProcess) -> Text {
+  var pane = tui.Pane.new(80, 24, 0)
+  _ = pane.push(game.terminal_output().bytes)
+  pane.frame(0).text()
 }
 
-test "Ctrl-C isn't a success" {
-  run_as_written()
-  Stdin.after(1s, "\x03")
-  expect main() == 130
+// Types the keys, and waits for the screen to show the text.
+fn press(game: HostProcess, keys: Str, expected: Str) {
+  game.type_text(keys)
+  expect becomes_true(1s, () => screen(game).contains(expected))
 }
 
-test "the terminal is put back after SIGTERM" {
-  run_as_written()  // If the signal were lost, the program would rightly keep running.
-  Signals.after(1s, :term)
-  _ = main()
-  expect Terminal.mode is :normal and Signals.exit_signal == :term
+// Starts a new expedition, and puts one camel on a route.
+fn start_with_route(arguments: Str = "trek") -> HostProcess {
+  game = start_command(arguments, has_terminal: true)
+  press(game, "", "carry on")
+  press(game, "\r{up}", "2 of 3 camels spare")
+  game
 }
 
-test "it says so if there's no terminal" {
-  Terminal.attached = false
-  expect main() == 1 and Log.lines.any(line => line.contains("can't use the terminal"))
+fn quit(game: HostProcess) {
+  game.type_text("q")
+  expect game.wait_for_exit(1s) == 0
+}
+
+fn saved_expedition() -> Expedition {
+  json.decode_saved<Saved>(read_file(save_file) else panic("nothing was saved")).expedition
+}
+
+test "the expedition carries on while the program is closed" with scenarios {
+  scenarios.run(main, autostart: false, () => {
+    quit(start_with_route())
+    _ = tasks.sleep(10m)
+
+    game = start_command("trek", has_terminal: true)
+    press(game, "", "While you were away")
+    quit(game)
+    expect 2400 <= saved_expedition().hour <= 2410 and saved_expedition().plan.depots == [2]
+  })
+}
+
+test "Ctrl-C and SIGTERM save the last order" with scenarios {
+  scenarios.run(main, autostart: false, () => {
+    game = start_with_route()
+    if each(true, false) {
+      game.type_text("\x03")
+      expect game.wait_for_exit(1s) == 130
+    } else {
+      game.signal(:term)
+      expect game.wait_for_exit(1s) == 143
+    }
+
+    expect saved_expedition().plan.depots == [2]
+  })
+}
+
+test "a kill loses no order that's more than a few seconds old" with scenarios {
+  scenarios.run(main, autostart: false, () => {
+    game = start_with_route()
+    _ = tasks.sleep(save_interval + 500ms)
+    game.signal(:kill)
+    _ = game.wait_for_exit(1s)
+    press(start_command("trek", has_terminal: true), "", "2 of 3 camels spare")
+  })
+}
+
+test "a second copy is kept out of an expedition that's open" with scenarios {
+  scenarios.run(main, autostart: false, () => {
+    first = start_with_route()
+    second = start_command("trek", has_terminal: true)
+    expect second.wait_for_exit(1s) == 1 and screen(second).contains("open somewhere else")
+    quit(first)
+    expect saved_expedition().plan.depots == [2]
+  })
+}
+
+test "with no folder named, it's saved under the home folder" with scenarios {
+  scenarios.run(main, autostart: false, settings: ["HOME=/home/ann"], () => {
+    quit(start_with_route(""))
+    expect read_file("/home/ann/.local/state/wells/expedition.json") is not none
+  })
+}
+
+test "a damaged file is left alone" with scenarios {
+  scenarios.run(main, autostart: false, () => {
+    write_file(save_file, "shopping list")
+    game = start_command("trek", has_terminal: true)
+    expect game.wait_for_exit(1s) == 1 and screen(game).contains("can't read the saved expedition")
+    expect read_file(save_file) == "shopping list"
+  })
+}
+
+test "a save that fails is reported, and the game goes on" with scenarios {
+  scenarios.run(main, autostart: false, () => {
+    game = start_with_route()
+    scenarios.main_host().edit_disk(disk => disk.free_bytes = 0)
+    _ = tasks.sleep(save_interval)
+    press(game, "", "Not saved")
+    game.type_text("q")
+    expect game.wait_for_exit(1s) == 1 and screen(game).contains("can't save the expedition")
+  })
+}
+
+test "it says so if there's no terminal" with scenarios {
+  scenarios.run(main, autostart: false, () => {
+    outcome = run_command("trek")
+    expect outcome.exit_code == 1 and outcome.stderr.contains("can't use the terminal")
+  })
 }

@@ -35,6 +35,11 @@ pub fn Timekeeper.read_clock(edit self, now: Moment) {
 
 pub fn Timekeeper.skip_to(edit self, now: Moment) { @last_reading = now }
 
+// The time up to which the expedition has been played.
+pub fn Timekeeper.played_to(self) -> Moment { @last_reading - @unplayed }
+
+pub fn Timekeeper.forget_hours_due(edit self) { @unplayed = 0s }
+
 pub fn Timekeeper.hours_due(self) -> Int { @unplayed.ms() / hour_length.ms() }
 
 // Returns how many hours to play now, and keeps any beyond `limit` for later.

@@ -11,7 +11,7 @@ import ./supply_line
 import ./timekeeper { Timekeeper }
 
 const frame_time = 50ms
-const notice_time = 4s
+const notice_time = 5s
 const highlight = Style { color: :yellow, bold: true }
 
 const instructions = """
@@ -77,6 +77,12 @@ fn header(expedition: Expedition, timekeeper: Timekeeper) {
 }
 
 fn status_line(edit app: App) {
+  if app.notice.is_empty() and app.timekeeper.hours_due() > 0 {
+    if ui.is_pressed(:escape) { app.timekeeper.forget_hours_due() }
+    hours = app.timekeeper.hours_due().with_commas()
+    return ui.label(" Catching up: {hours} hours to go. Esc gives them up.", style: highlight)
+  }
+
   if app.notice.is_empty() { return ui.label(" {activity(app.expedition)}") }
   ui.label(" {app.notice}", style: highlight)
 

@@ -1,5 +1,6 @@
 // A Session runs the view with no terminal.
 import extra/tui { Frame }
+import ./saved { Saved }
 
 const up = "\x1b[A"
 const down = "\x1b[B"
@@ -8,13 +9,14 @@ const left = "\x1b[D"
 
 const start = Moment.from_ms(1_800_000_000_000)
 
-type Player { app: App, session: ui.Session, now: Moment = start }
+type Player { app: App, session: ui.Session, now: Moment }
 
 // A player whose expedition has just reached the first well at or past this mile.
-fn player_at(mile: Int) -> Player {
+fn player_at(mile: Int, absence: Duration = 0s) -> Player {
   var travelled = Expedition.new()
   while travelled.crossing.gap.start < mile { travelled.pass_hour() }
-  var player = Player { app: App.new(travelled, start), session: ui.Session.new((80, 24)) }
+  app = App.resume(Saved { played_to: start, expedition: travelled }, start + absence)
+  var player = Player { app, now: start + absence, session: ui.Session.new((80, 24)) }
   _ = player.frame()
   player
 }
@@ -151,4 +153,19 @@ test "any keys can be pressed on a screen of any size" (columns: u8, rows: u8, c
     player.session.send_event(events[choice % events.size])
     _ = player.wait(1)
   }
+}
+
+test "after an absence, it says how far the caravan has come" {
+  var player = player_at(2, absence: 25s)
+  expect player.wait(1).contains("away, the caravan gained 101 miles and crossed 5 record gaps.")
+}
+
+test "a long absence is played a part at a time, and Esc gives up the rest" {
+  var player = player_at(2, absence: 24h * 365)
+  expect player.screen().contains("Catching up: 126,144,000 hours to go.")
+  _ = player.wait(1)
+  expect player.app.to_saved().played_to == start + 250ms * player.app.expedition.hour
+  player.session.send_event(:key(:escape, :plain))
+  expect not player.screen().contains("Catching up")
+  expect player.app.to_saved().played_to == player.now
 }
