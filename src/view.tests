@@ -73,7 +73,7 @@ test "c and s buy a camel and saddles, or say why not for a few seconds" {
   var player = player_at(211)
   expect player.screen().contains("627 coins  [c] camel no. 4: 80  [s] saddles, 8→10 jars: 400")
   expect player.press("cs")
-    .contains("147 coins  [c] camel no. 5: 120  [s] saddles, 10→12 jars: 600")
+    .contains("147 coins  [c] camel no. 5: 120  [s] saddles, 10→12 jars: 800")
   expect player.press("s").contains("can't afford")
   expect not player.wait(5).contains("can't afford")
 }
