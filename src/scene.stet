@@ -6,7 +6,6 @@ import ./expedition { Expedition }
 import ./road
 import ./supply_line
 
-pub const min_rows = 8
 const most_columns_per_mile = 4.0
 
 const sky: Color = :numbered(153)
@@ -88,16 +87,25 @@ fn Captions.put(edit self, edit frame: Frame, center: Int, text: Str, color: Col
 
 fn draw_wells(edit frame: Frame, edit captions: Captions, camera: Camera, crossing: Crossing) {
   gap = crossing.gap
+  is_close_up = camera.columns_per_mile >= 2.0
   captions.put(edit frame, camera.column_of(0.0), gap.start.with_commas(), water)
   captions.put(edit frame, camera.column_of(F64(gap.width)), gap.end().with_commas(), water)
   for mile in camera.mile_at(-sprite_width)..=camera.mile_at(frame.columns + sprite_width) {
     column = camera.column_of(F64(mile))
     if road.has_well(gap.start + mile) {
-      draw_sprite(edit frame, column - 2, frame.rows - 6, palm, :numbered(28))
       style = Style { color: :numbered(231), background: water }
-      frame.put(column - 1, frame.rows - 2, "(≈)", style)
+      if is_close_up or mile == 0 or mile == gap.width {
+        draw_sprite(edit frame, column - 2, frame.rows - 6, palm, :numbered(28))
+      }
+
+      if is_close_up {
+        frame.put(column - 1, frame.rows - 2, "(≈)", style)
+      } else {
+        frame.put(column, frame.rows - 2, "≈", style)
+      }
+
       captions.put(edit frame, column, (gap.start + mile).with_commas(), water)
-    } else if camera.columns_per_mile >= 2.0 and gap.start + mile >= 0 {
+    } else if is_close_up and gap.start + mile >= 0 {
       frame.put(column, frame.rows - 2, "·", Style { color: ink, background: track })
     }
   }
@@ -117,27 +125,60 @@ fn draw_depots(edit frame: Frame, edit captions: Captions, camera: Camera, exped
   }
 }
 
-// Camels on their way home take the far side of the road, and those that are together are counted.
+// The herd stands or marches in single file. Shuttles come home by the far side of the road.
 fn draw_camels(edit frame: Frame, camera: Camera, crossing: Crossing, progress: F64) {
-  for (_, heading), group in crossing.camels.group_by(camel => (camel.mile, camel.heading())) {
-    nose = camera.column_of(position(group[0], progress))
-    is_shuttle = heading != 0 and group[0].destination() == 0
-    shown = if is_shuttle { 1 } else { min(group.size, 3) }
-    (sprite, top, color): ([Str], Int, Color) = if heading < 0 {
-      (facing_home[..], frame.rows - 6, :numbered(137))
+  herd = crossing.camels.filter(camel => camel.is_resting() or camel.destination() != 0)
+  if herd.first() is some(leader) {
+    nose = camera.column_of(position(leader, progress))
+    draw_group(edit frame, nose, heading: 1, count: herd.size, shown: min(herd.size, 3))
+  }
+
+  for heading in [-1, 1] {
+    shuttles =
+      crossing.camels.filter(camel => camel.heading() == heading and camel.destination() == 0)
+    for group in close_groups(shuttles, camera) {
+      nose = camera.column_of(position(group[0], progress))
+      draw_group(edit frame, nose, heading, count: group.size, shown: 1)
+    }
+  }
+}
+
+// Groups camels that are walking the same way, so that their pictures don't overlap. Each group
+// begins with its leader.
+fn close_groups(camels: [Camel], camera: Camera) -> List<List<Camel>> {
+  reach = F64(sprite_width) / camera.columns_per_mile
+  var groups = List<List<Camel>>()
+  for camel in camels.sorted_by(camel => -camel.heading() * camel.mile) {
+    if groups.last() is some(group) and F64((group[0].mile - camel.mile).abs()) < reach {
+      groups[groups.size - 1].push(camel)
     } else {
-      (facing_out[..], frame.rows - 4, :numbered(94))
+      groups.push([camel])
     }
+  }
 
-    left = if heading < 0 { nose + 1 } else { nose - sprite_width }
-    for behind in 0..shown {
-      draw_sprite(edit frame, left - behind * (sprite_width + 1), top, sprite, color)
-    }
+  groups
+}
 
-    if group.size > shown {
-      (column, row) = if heading < 0 { (left + sprite_width, top) } else { (left, top - 1) }
-      frame.put(column, row, "×{group.size}", Style { color: ink, background: sand })
+// Draws the first few of a group, and says how many there are if that isn't all.
+fn draw_group(edit frame: Frame, nose: Int, heading: Int, count: Size, shown: Size) {
+  (left, top) = if heading > 0 {
+    (nose - sprite_width, frame.rows - 4)
+  } else {
+    (nose + 1, frame.rows - 6)
+  }
+
+  for behind in 0..shown {
+    if heading > 0 {
+      draw_sprite(edit frame, left - behind * (sprite_width + 1), top, facing_out, :numbered(94))
+    } else {
+      draw_sprite(edit frame, left + behind * (sprite_width + 1), top, facing_home, :numbered(137))
     }
+  }
+
+  if count > shown {
+    background = if heading > 0 { sand } else { sky }
+    rear = left - heading * (shown - 1) * (sprite_width + 1)
+    frame.put(rear, top - 1, "×{count}", Style { color: ink, background })
   }
 }
 

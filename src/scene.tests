@@ -1,6 +1,6 @@
 // The picture, as text, some hours after the caravan reached this well.
 fn picture(well: Int, hours: Int, progress: F64 = 0.0) -> List<Text> {
-  var expedition = Expedition.new(), frame = Frame.new((80, min_rows))
+  var expedition = Expedition.new(), frame = Frame.new((80, 8))
   for mile in [2, 2, 4] { expedition.obey(:assign_camel(mile)) }
   while expedition.crossing.gap.start < well { expedition.pass_hour() }
   for _ in 0..hours { expedition.pass_hour() }
@@ -31,4 +31,8 @@ test "shuttles face the way that they're walking, and move between hours" {
 
 test "a wide gap is shown whole" {
   expect picture(1129, 300)[7].contains("1,129") and picture(1129, 300)[7].contains("1,151")
+}
+
+test "camels that are too close to draw apart are counted" {
+  expect picture(113, 2)[1].contains("×2")
 }

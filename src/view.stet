@@ -37,7 +37,7 @@ pub fn show(edit app: App, now: Moment) {
   if ui.every("frame", frame_time) { app.tick(now) }
 
   header(app.expedition, app.timekeeper)
-  ui.canvas(height: :fixed(scene.min_rows), (edit frame) => {
+  ui.canvas(height: :percent(34), (edit frame) => {
     scene.draw(edit frame, app.expedition, app.timekeeper.hour_progress())
   })
 
