@@ -57,6 +57,7 @@ pub fn App.tick(edit self, now: Moment) {
   if gap.start != well and @lookout.next_record(@expedition) == gap { @timekeeper.pace = :ordinary }
 
   if @timekeeper.hours_due() == 0 and @last_visit.take() is some(visit) {
+    if gap.start == visit.well { return }
     miles = (gap.start - visit.well).with_noun("mile")
     records = (@expedition.log.size - visit.records).with_noun("record gap")
     @notice = "While you were away, the caravan gained {miles} and crossed {records}."
@@ -75,6 +76,8 @@ pub fn App.last_mile(self) -> Offset {
 }
 
 pub fn App.move_cursor(edit self, miles: Int) { @cursor = (@cursor + miles).clamp(1, @last_mile()) }
+
+pub fn App.move_cursor_to(edit self, mile: Offset) { @cursor = mile }
 
 pub fn App.give(edit self, order: Order) {
   @notice.clear()

@@ -29,7 +29,7 @@ const instructions = """
   depots (△) and leads one camel at a time. That works, but it's slow.
 
   Close depots waste less water, and the nearest need the most trips.
-  The hours in red show what's holding you up.
+  The hours in red show what's holding you up, and Tab goes there.
   """
 
 // This runs again after every key or timer, so change the state only inside a handler.
@@ -104,11 +104,10 @@ fn activity(expedition: Expedition) -> Text {
 fn shop(expedition: Expedition) {
   coins = expedition.coins
   capacity = expedition.crossing.capacity
-  camel = "camel no. {expedition.plan.herd_size() + 1}"
   saddles = "saddles, {capacity}→{capacity + prices.jars_per_saddle} jars"
   runs: List<Run> = [
     Run { text: " {coins.with_commas()} coins", style: highlight },
-    offer('c', camel, expedition.camel_price(), coins),
+    offer('c', "camel", expedition.camel_price(), coins),
     offer('s', saddles, expedition.saddle_price(), coins),
   ]
   ui.styled_text(runs, wraps: false)

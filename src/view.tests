@@ -71,9 +71,8 @@ test "a fast pace lasts until a record gap needs depots, and can be chosen again
 
 test "c and s buy a camel and saddles, or say why not for a few seconds" {
   var player = player_at(211)
-  expect player.screen().contains("627 coins  [c] camel no. 4: 80  [s] saddles, 8→10 jars: 400")
-  expect player.press("cs")
-    .contains("147 coins  [c] camel no. 5: 120  [s] saddles, 10→12 jars: 800")
+  expect player.screen().contains("627 coins  [c] camel: 80  [s] saddles, 8→10 jars: 400")
+  expect player.press("cs").contains("147 coins  [c] camel: 120  [s] saddles, 10→12 jars: 800")
   expect player.press("s").contains("can't afford")
   expect not player.wait(5).contains("can't afford")
 }
@@ -101,6 +100,12 @@ test "the arrows set routes, and the forecast follows" {
   expect player.press(up).contains("No camel is spare")
   expect plan_row(player.press(down), "camels") == "2 guide guide"
   expect player.press(down).contains("No camel shuttles")
+}
+
+test "Tab goes to the depot that's holding things up" {
+  var player = player_at(2)
+  _ = player.press("{up}\t")
+  expect player.app.cursor == 4
 }
 
 test "Space places a depot and takes it away" {
@@ -158,6 +163,9 @@ test "any keys can be pressed on a screen of any size" (columns: u8, rows: u8, c
 test "after an absence, it says how far the caravan has come" {
   var player = player_at(2, absence: 25s)
   expect player.wait(1).contains("away, the caravan gained 101 miles and crossed 5 record gaps.")
+
+  player = player_at(113, absence: 1s)
+  expect not player.wait(1).contains("away")
 }
 
 test "a long absence is played a part at a time, and Esc gives up the rest" {
