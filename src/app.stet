@@ -60,7 +60,7 @@ pub fn App.tick(edit self, now: Moment) {
     if gap.start == visit.well { return }
     miles = (gap.start - visit.well).with_noun("mile")
     records = (@expedition.log.size - visit.records).with_noun("record gap")
-    @notice = "While you were away, the caravan gained {miles} and crossed {records}."
+    @notice = "While you were away: {miles} gained, {records} crossed."
   }
 }
 

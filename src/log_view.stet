@@ -22,7 +22,7 @@ pub fn show_latest(log: [Record]) {
 fn describe(record: Record) -> Text {
   gap = "Gap of {record.gap.width} from mile {record.gap.start.with_commas()}"
   hours = if record.hours == 1 { "1 hour" } else { "{record.hours.with_commas()} hours" }
-  "{gap}: crossed for {record.jars_spent.with_commas()} jars in {hours}."
+  "{gap}: {record.jars_spent.with_commas()} jars spent in {hours}."
 }
 
 // Shows the newest first, and returns the row that's selected.

@@ -47,7 +47,7 @@ test "the expedition moves by itself, and its records appear in the log" {
   expect player.screen().contains("Record gap of 1 from mile 2: on the march.")
   screen = player.wait(7)
   expect screen.contains("day 2 · well 10") and screen.contains("Gap of 2 from mile 29")
-  expect screen.contains("Gap of 6 from mile 23: crossed for 18 jars in 6 hours.")
+  expect screen.contains("Gap of 6 from mile 23: 18 jars spent in 6 hours.")
 }
 
 test "p stops the clock and starts it again" {
@@ -162,7 +162,7 @@ test "any keys can be pressed on a screen of any size" (columns: u8, rows: u8, c
 
 test "after an absence, it says how far the caravan has come" {
   var player = player_at(2, absence: 25s)
-  expect player.wait(1).contains("away, the caravan gained 101 miles and crossed 5 record gaps.")
+  expect player.wait(1).contains("away: 101 miles gained, 5 record gaps crossed.")
 
   player = player_at(113, absence: 1s)
   expect not player.wait(1).contains("away")

@@ -30,7 +30,7 @@ fn main() {
   var screen = tui.Pane.new(80, 24, 0)
   wait_for(terminal, edit screen, "carry on")
   terminal.add("\r".bytes)
-  wait_for(terminal, edit screen, "from mile 3: crossed for 6 jars")
+  wait_for(terminal, edit screen, "from mile 3: 6 jars spent")
   terminal.add("p".bytes)
   wait_for(terminal, edit screen, "paused")
   terminal.add("q".bytes)
