@@ -13,3 +13,18 @@
 5. The expedition never waits for me. However I leave the routes, it keeps working toward the next well.
 6. The log has every record gap and no other, with the water that it really took.
 7. Closing the program loses nothing.
+
+## Other rules
+- An expedition starts at mile 2 with 3 camels that carry 8 jars each. A camel walks a mile an hour, and four hours pass each second at the ordinary pace.
+- Every route runs from the well to one depot and back. A shuttle tops up at the depots that it passes, and always delivers a full load, so some jars are left in the sand.
+- A gap uses the planned depots only as far as the first from which one load reaches the far well. Camels whose routes go farther work on that last depot.
+- A depot that's half a load or more past the one before is out of reach, so the guide adds one between, a third of a load on. That distance is fixed on arrival at the gap, even if saddles are bought there.
+- The guide stocks any depot that has no camel on its route, and borrows an idle camel if none is spare.
+- The herd crosses together, once the depots are stocked and every shuttle is home.
+- A camel that's out finishes its trip whatever is ordered. Jars at a depot that's taken away stay there, and are used if it's put back before the herd leaves.
+- A new camel is spare. If the herd is on the march, it joins at the next well.
+- Coins are paid on reaching a well. Camels cost from 80, rising by half each time. Saddles add 2 jars and cost from 400, doubling.
+- The forecast's jars are exact for a gap that's crossed with the plan, herd and saddles as they are. Its hours are a minimum.
+- A faster pace drops back to ordinary at a record gap that needs depots. The clock stops while the help is open.
+- While the program is closed, time passes at the ordinary pace, even if it was paused. Catching up takes about half a second for each day away, and Esc gives up the rest. Setting the computer's clock back passes no time.
+- The expedition is saved every 2 seconds and at the end, so only a kill or a power cut can lose an order. A file that can't be read is left alone, and only one copy of the program can open a folder.
