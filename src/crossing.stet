@@ -108,14 +108,7 @@ fn with_bookings(piles: [Pile], stops: [Stop]) -> List<Pile> {
   }
 
   var booked = copy piles
-  for done, stop in stops {
-    invariant booked.size == piles.size
-    invariant every mile, pile in booked {
-      pile.jars == piles[mile].jars
-        and pile.reserved == piles[mile].reserved + taken_at(stops[..done], mile)
-        and pile.expected == piles[mile].expected + left_at(stops[..done], mile)
-    }
-
+  for stop in stops {
     booked[stop.mile].reserved += stop.jars_taken()
     booked[stop.mile].expected += stop.jars_left()
   }

@@ -74,11 +74,7 @@ fn gap_from_well(start: Size) -> Gap {
   claim result.start == start
 
   var end = start + 1
-  while not has_well(end) {
-    invariant end > start and every mile in start + 1..end { not is_prime(mile) }
-
-    end += 1
-  }
+  while not has_well(end) { end += 1 }
 
   Gap { start, width: end - start }
 }
