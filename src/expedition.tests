@@ -1,3 +1,6 @@
+import json
+import random
+
 fn Expedition.travel_to(edit self, mile: Int) {
   while @crossing.gap.start < mile { @pass_hour() }
 }
@@ -129,4 +132,80 @@ test "whatever is ordered, and whenever, nobody goes thirsty and the herd gets a
 
   while expedition.crossing.gap.start < 127 { witness.watch_hour(edit expedition) }
   expect expedition.log[5].gap.width == 14
+}
+
+// The wells at which the record gaps start, from a published table (OEIS A002386).
+const record_wells: List<Size> = [
+  2, 3, 7, 23, 89, 113, 523, 887, 1129, 1327, 9551, 15_683, 19_609, 31_397, 155_921, 360_653,
+]
+
+// What a player typically owns at some of those, whose gaps are 34, 52, 72 and 96 miles wide.
+table Stage | well: Size | capacity: Size | herd_size: Size {
+  early     | 1327       | 16             | 10
+  middle    | 19_609     | 22             | 18
+  late      | 31_397     | 26             | 22
+  very_late | 360_653    | 34             | 30
+}
+
+fn gap_after(well: Size) -> Gap { Gap.after(well) else panic("there's no well there") }
+
+// An expedition that has just reached this stage, with a depot and a route for each camel, and the
+// coins for a few purchases. Walking there would take too long, so its log's figures are made up.
+fn Stage.expedition(self, edit rng: random.Rng) -> Expedition {
+  var plan = Plan.new(), mile = 0
+  for _ in 0..@herd_size {
+    mile += 1 + rng.below(4)
+    plan.add_camel()
+    expect plan.assign_camel(mile)
+  }
+
+  var crossing = camp_before(gap_after(@well), @capacity, plan)
+  var guide = Guide.for_capacity(@capacity)
+  dispatch.send_camels(edit crossing, plan, edit guide)
+  log = record_wells.filter(well => well < @well).map(well => {
+    Record { gap: gap_after(well), jars_spent: 300, jars_abandoned: 0, camels: 3, hours: 100 }
+  })
+
+  coins = 2 * (prices.of_saddles(@capacity) else 0) + 3 * (prices.of_camel(@herd_size) else 0)
+  Expedition { crossing, plan, guide, coins, log }
+}
+
+// Gives an order for a mile in the gap or just past it. Most often, that mile has a depot.
+fn Expedition.meddle(edit self, edit rng: random.Rng) {
+  anywhere: Offset = 1 + rng.below(@crossing.gap.width + 3)
+  mile = if rng.below(3) == 0 { anywhere } else { rng.choice(@plan.depots) else anywhere }
+  order: Order = match rng.below(40) {
+    0 => :buy_saddles
+    1 | 2 => :buy_camel
+    3..=12 => :toggle_depot(mile)
+    13..=19 => :release_camel(mile)
+    else => :assign_camel(mile)
+  }
+
+  herd = copy @crossing.camels
+  @obey(order) catch Refusal(_) {}
+  expect @crossing.camels[..herd.size] == herd
+}
+
+test "orders in the middle of a real game's gaps strand nobody, and the herd gets across" (
+  stage: Stage,
+  seed: u32,
+) {
+  set_time_limit(120s)
+  var rng = random.new(seed), witness = Witness {}
+  var expedition = stage.expedition(edit rng)
+
+  // Some of the orders come in the same hour, and some after the depots have had time to fill.
+  for _ in 0..60 {
+    expedition.meddle(edit rng)
+    for _ in 0..rng.below(5) * rng.below(20) { witness.watch_hour(edit expedition) }
+  }
+
+  expect json.decode<Expedition>(json.encode(expedition)) == expedition
+  while expedition.crossing.gap.start == stage.well {
+    if expedition.crossing.has_herd_left() { expedition.meddle(edit rng) }
+    witness.watch_hour(edit expedition)
+  }
+
+  expect expedition.log.last()?.gap.start == stage.well
 }
