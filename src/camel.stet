@@ -54,10 +54,31 @@ pub fn Camel.heading(self) -> Int {
   if next.mile > @mile { 1 } else { -1 }
 }
 
+// Whether this camel is `earlier` an hour on. One that was resting still is, and one that was out
+// has walked a mile toward its next stop, and drunk a jar.
+pub spec fn Camel.is_hour_after(self, earlier: Camel) -> Bool {
+  next = earlier.stops.first() else return self == earlier
+  @mile == earlier.mile + (if next.mile > earlier.mile { 1 } else { -1 })
+    and if @mile == next.mile {
+      @stops == earlier.stops[1..] and @water == next.leaves_with
+    } else {
+      @stops == earlier.stops and @water == earlier.water - 1
+    }
+}
+
+// Whether it will be resting at this mile in an hour's time.
+pub spec fn Camel.is_due_at(self, mile: Int) -> Bool {
+  match @stops {
+    [] => @mile == mile
+    [last] => last.mile == mile and (mile - @mile).abs() == 1
+    else => false
+  }
+}
+
 // Walks one mile. If that brings it to a stop, it takes or leaves its jars, and returns the stop.
 pub fn Camel.walk(edit self) -> Stop? {
   require not @stops.is_empty()
-  claim (@mile - old @mile).abs() == 1
+  claim (@mile - old @mile).abs() == 1 and @is_hour_after(old self)
   claim @destination() == (old self).destination()
   claim match result {
     some(stop) => stop == (old @stops)[0]

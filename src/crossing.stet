@@ -120,8 +120,15 @@ fn with_bookings(piles: [Pile], stops: [Stop]) -> List<Pile> {
 pub fn Crossing.pass_hour(edit self) {
   claim @gap == old @gap and @capacity == old @capacity and @drawn == old @drawn
   claim @camels.size == (old @camels).size
+  claim every index, camel in @camels { camel.is_hour_after((old @camels)[index]) }
+  claim @drunk == old @drunk + (old @camels).count(camel => not camel.is_resting())
 
   for index in 0..@camels.size {
+    invariant @camels.size == (old @camels).size
+    invariant every done in 0..index { @camels[done].is_hour_after((old @camels)[done]) }
+    invariant every later in index..@camels.size { @camels[later] == (old @camels)[later] }
+    invariant @drunk == old @drunk + (old @camels)[..index].count(camel => not camel.is_resting())
+
     if not @camels[index].is_resting() { @walk(index) }
   }
 }
@@ -131,6 +138,8 @@ fn Crossing.walk(edit self, index: Size) {
   claim @gap == old @gap and @capacity == old @capacity and @drawn == old @drawn
   claim @camels.size == (old @camels).size
   claim @drunk == old @drunk + 1
+  claim @camels[index].is_hour_after((old @camels)[index])
+  claim @camels == (old @camels).with_item_at(index, @camels[index])
 
   @drunk += 1
   stop = @camels[index].walk() else return

@@ -32,6 +32,9 @@ pub fn send_camels(edit crossing: Crossing, plan: Plan, edit guide: Guide) {
   require plan.routes.size >= crossing.camels.size
   claim crossing.gap == old crossing.gap and crossing.capacity == old crossing.capacity
   claim crossing.camels.size == (old crossing.camels).size and guide.stride == old guide.stride
+  claim every index, camel in old crossing.camels {
+    camel.is_waiting() or crossing.camels[index] == camel
+  }
 
   if guide.leading is some(led) and crossing.camels[led].is_resting() { guide.leading = none }
   if not crossing.camels.any(camel => camel.is_waiting()) { return }

@@ -75,11 +75,22 @@ pub fn Expedition.is_at_record_gap(self) -> Bool {
 
 pub fn Expedition.pass_hour(edit self) {
   spec gap = (old @crossing).gap
+  spec herd = (old @crossing).camels
   spec is_record = (old @log).all(record => record.gap.width < gap.width)
   claim @hour == old @hour + 1
 
   // It stays in its gap or moves on to the very next one.
   claim @crossing.gap == gap or @crossing.gap.start == gap.start + gap.width
+
+  // It moves on just when every camel has reached the far well, so none is left behind.
+  claim (@crossing.gap != gap) == herd.all(camel => camel.is_due_at(gap.width))
+
+  // Until then, each camel that's out keeps to its trip. One that gets home may be sent out again.
+  claim if @crossing.gap == gap {
+    @crossing.camels.size == herd.size and every index, camel in herd {
+      camel.is_resting() or camel.is_due_at(0) or @crossing.camels[index].is_hour_after(camel)
+    }
+  }
 
   // The log gains an entry just when a record gap has been crossed, with all the water drawn for
   // it.
@@ -126,6 +137,9 @@ pub fn Expedition.obey(edit self, order: Order) {
   claim if fails { identical(self, old self) }
   claim @log == old @log and @crossing.piles == (old @crossing).piles
   claim @crossing.gap == (old @crossing).gap and @crossing.drawn == (old @crossing).drawn
+
+  // No order moves a camel, or changes its water or its trip.
+  claim (old @crossing).camels.is_prefix_of(@crossing.camels)
 
   match order {
     :buy_camel => {
