@@ -154,6 +154,19 @@ fn Crossing.walk(edit self, index: Size) {
 // Whether the shuttling is over, and the herd has set out for the far well.
 pub fn Crossing.has_herd_left(self) -> Bool { @camels.any(camel => camel.destination() != 0) }
 
+// Whether every camel is at or bound for the same well.
+pub spec fn Crossing.is_herd_together(self) -> Bool {
+  @camels.all(camel => camel.destination() == 0)
+    or @camels.all(camel => camel.destination() == @gap.width)
+}
+
+pub spec fn Crossing.is_anyone_out(self) -> Bool { @camels.any(camel => not camel.is_resting()) }
+
+// The jars at each mile that nobody counts on, including those that are on their way.
+pub spec fn Crossing.stock(self) -> [Int] {
+  @piles.map(pile => pile.jars - pile.reserved + pile.expected)
+}
+
 // Whether the whole herd is resting at the far well.
 pub fn Crossing.is_finished(self) -> Bool {
   @camels.all(camel => camel.is_resting() and camel.mile == @gap.width)

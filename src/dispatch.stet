@@ -2,7 +2,7 @@
 import ./camel { Stop }
 import ./crossing { Crossing }
 import ./plan { Offset, Plan }
-import ./supply_line { Depot }
+import ./supply_line { Depot, can_stock, has_same_sites }
 
 // The guide stocks the depots that no route serves, leading one camel at a time. That's slow, but
 // it means that no plan leaves the expedition stuck.
@@ -27,14 +27,28 @@ pub fn depot_served(depots: [Depot], route: Offset) -> Size {
   depots.find_where(depot => depot.mile == route) else (depots.size - 1)
 }
 
+// Whether all that has happened to the herd is that some camels that were waiting have set out.
+pub spec fn has_only_departures(now: Crossing, earlier: Crossing) -> Bool {
+  now.gap == earlier.gap
+    and now.capacity == earlier.capacity
+    and now.drunk == earlier.drunk
+    and now.camels.size == earlier.camels.size
+    and every index, camel in now.camels {
+      camel == earlier.camels[index]
+        or (earlier.camels[index].is_waiting() and camel.mile == 0 and not camel.is_resting())
+    }
+}
+
 // Sends out each camel that's waiting at the near well and has something to do.
 pub fn send_camels(edit crossing: Crossing, plan: Plan, edit guide: Guide) {
   require plan.routes.size >= crossing.camels.size
-  claim crossing.gap == old crossing.gap and crossing.capacity == old crossing.capacity
-  claim crossing.camels.size == (old crossing.camels).size and guide.stride == old guide.stride
-  claim every index, camel in old crossing.camels {
-    camel.is_waiting() or crossing.camels[index] == camel
-  }
+  proved require crossing.is_herd_together()
+  proved require crossing.has_herd_left() or plan.routes.size == crossing.camels.size
+  claim has_only_departures(crossing, old crossing) and guide.stride == old guide.stride
+  claim crossing.is_herd_together()
+
+  // Whatever the plan, there's work for at least one camel.
+  claim crossing.is_anyone_out() or (old crossing).is_finished()
 
   if guide.leading is some(led) and crossing.camels[led].is_resting() { guide.leading = none }
   if not crossing.camels.any(camel => camel.is_waiting()) { return }
@@ -44,9 +58,28 @@ pub fn send_camels(edit crossing: Crossing, plan: Plan, edit guide: Guide) {
 
   served = plan.routes.map(route => route.map(mile => depot_served(depots, mile)))
 
+  // If every camel is at home, the nearest depot that's short of jars can be reached.
+  spec nearest = depots.find_where(depot => depot.trips > 0) else 0
+  prove crossing.is_anyone_out() or crossing.piles.all(pile => pile.expected == 0)
+  prove crossing.is_anyone_out() or can_stock(crossing, depots, nearest)
+  spec surveyed = depots
+
   // The farthest depots come first, since they need all of the others to be stocked at once.
   for target in reverse 0..depots.size {
+    invariant has_only_departures(crossing, old crossing) and not crossing.has_herd_left()
+    invariant has_same_sites(depots, surveyed)
+    invariant crossing.is_anyone_out() or can_stock(crossing, depots, nearest)
+    invariant crossing.is_anyone_out() or nearest < target or not served.has(nearest)
+
     for index in 0..crossing.camels.size {
+      invariant has_only_departures(crossing, old crossing) and not crossing.has_herd_left()
+      invariant has_same_sites(depots, surveyed)
+      invariant crossing.is_anyone_out() or can_stock(crossing, depots, nearest)
+      invariant crossing.is_anyone_out() or nearest <= target or not served.has(nearest)
+      invariant crossing.is_anyone_out()
+        or nearest != target
+        or every passed in 0..index { served[passed] != nearest }
+
       if served[index] == target and crossing.camels[index].is_waiting() {
         if not is_worth_a_trip(crossing, depots, target) { break }
         send_shuttle(edit crossing, edit depots, index, target)
@@ -57,6 +90,8 @@ pub fn send_camels(edit crossing: Crossing, plan: Plan, edit guide: Guide) {
   if guide.leading is not none { return }
   index = camel_for_guide(crossing, plan) else return
   for target in reverse 0..depots.size {
+    invariant crossing.is_anyone_out() or nearest < target
+
     if not served.has(target) and is_worth_a_trip(crossing, depots, target) {
       send_shuttle(edit crossing, edit depots, index, target)
       guide.leading = index
@@ -67,6 +102,8 @@ pub fn send_camels(edit crossing: Crossing, plan: Plan, edit guide: Guide) {
 
 // Whether this depot needs more jars, and those before it can water a shuttle.
 fn is_worth_a_trip(crossing: Crossing, depots: [Depot], target: Size) -> Bool {
+  claim result == can_stock(crossing, depots, target)
+
   depots[target].trips > 0 and depots[..target].all(depot => depot.can_water_shuttle(crossing))
 }
 
@@ -80,6 +117,11 @@ fn camel_for_guide(crossing: Crossing, plan: Plan) -> Size? {
 }
 
 fn send_shuttle(edit crossing: Crossing, edit depots: [Depot], index: Size, target: Size) {
+  proved require index < crossing.camels.size and crossing.camels[index].is_waiting()
+  proved require not crossing.has_herd_left()
+  claim has_only_departures(crossing, old crossing) and has_same_sites(depots, old depots)
+  claim crossing.is_anyone_out() and not crossing.has_herd_left()
+
   stops = supply_line.shuttle_trip(depots[..target], depots[target], crossing.capacity)
   send(edit crossing, index, crossing.capacity, stops)
   depots[target].trips -= 1
@@ -87,10 +129,22 @@ fn send_shuttle(edit crossing: Crossing, edit depots: [Depot], index: Size, targ
 
 // The herd crosses together, once the last shuttle is home.
 fn send_herd_across(edit crossing: Crossing, depots: [Depot]) {
+  proved require not crossing.has_herd_left() and not crossing.camels.is_empty()
+  claim has_only_departures(crossing, old crossing)
+  claim crossing.is_anyone_out() and crossing.is_herd_together()
+
   if crossing.camels.any(camel => camel.destination() == 0 and not camel.is_resting()) { return }
   stops = supply_line.crossing_trip(depots, crossing.gap.width, crossing.capacity)
   water = min(crossing.gap.width, crossing.capacity)
   for index in 0..crossing.camels.size {
+    invariant has_only_departures(crossing, old crossing)
+    invariant every gone in 0..index {
+      crossing.camels[gone].destination() == crossing.gap.width
+        and not crossing.camels[gone].is_resting()
+    }
+
+    invariant every later in index..crossing.camels.size { crossing.camels[later].is_waiting() }
+
     if crossing.camels[index].is_waiting() { send(edit crossing, index, water, stops) }
   }
 }

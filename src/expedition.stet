@@ -41,6 +41,11 @@ pub type Expedition {
   claim @guide.stride * 2 < @crossing.capacity and @camped_at <= @hour
   claim every i in 1..@log.size { @log[i - 1].gap.width < @log[i].gap.width }
 
+  // The expedition never waits.
+  claim @crossing.is_anyone_out()
+  claim @crossing.is_herd_together()
+  claim @crossing.has_herd_left() or @crossing.camels.size == @plan.routes.size
+
 pub Expedition is Json
 
 pub fn Expedition.new() -> Expedition {
@@ -57,7 +62,7 @@ pub fn Expedition.new() -> Expedition {
 // Returns a crossing of this gap, with the plan's herd resting at the near well.
 pub fn camp_before(gap: Gap, capacity: Size, plan: Plan) -> Crossing {
   claim result.gap == gap and result.capacity == capacity
-  claim result.camels.size == plan.routes.size
+  claim result.camels.size == plan.routes.size and result.camels.all(camel => camel.is_waiting())
 
   var crossing = Crossing.new(gap, capacity)
   for _ in plan.routes { crossing.add_camel() }
@@ -65,7 +70,9 @@ pub fn camp_before(gap: Gap, capacity: Size, plan: Plan) -> Crossing {
 }
 
 // The width of the widest gap that has been crossed.
-pub fn Expedition.record_width(self) -> Size { @log.last()?.gap.width else 0 }
+pub fn Expedition.record_width(self) -> Size { widest_in(@log) }
+
+fn widest_in(log: [Record]) -> Size { log.last()?.gap.width else 0 }
 
 pub fn Expedition.is_at_record_gap(self) -> Bool {
   claim result == @log.all(record => record.gap.width < @crossing.gap.width)
@@ -106,7 +113,7 @@ pub fn Expedition.pass_hour(edit self) {
   @hour += 1
   @crossing.pass_hour()
   if @crossing.is_finished() {
-    if @is_at_record_gap() { @log.push(@log_entry()) }
+    if @crossing.gap.width > widest_in(@log) { @log.push(log_entry(@crossing, @hour - @camped_at)) }
 
     // Each camel's salt sells for a coin a mile.
     @coins += @crossing.camels.size * @crossing.gap.width
@@ -119,13 +126,13 @@ pub fn Expedition.pass_hour(edit self) {
   dispatch.send_camels(edit @crossing, @plan, edit @guide)
 }
 
-fn Expedition.log_entry(self) -> Record {
+fn log_entry(crossing: Crossing, hours: Size) -> Record {
   Record {
-    gap: @crossing.gap,
-    jars_spent: @crossing.drawn,
-    jars_abandoned: @crossing.piles.sum(pile => pile.jars),
-    camels: @crossing.camels.size,
-    hours: @hour - @camped_at,
+    gap: crossing.gap,
+    jars_spent: crossing.drawn,
+    jars_abandoned: crossing.piles.sum(pile => pile.jars),
+    camels: crossing.camels.size,
+    hours,
   }
 }
 

@@ -27,3 +27,54 @@ test "a file that breaks a rule is refused" {
   expect text.contains(good)
   expect json.decode_saved<Saved>(text.replace(good, bad)) fails json.Error { .. }
 }
+
+const at_near_well = `{"mile":0}`
+const at_far_well = `{"mile":14}`
+const nearly_home = `{"mile":1,"water":1,"stops":[{"mile":0,"arrives_with":0,"leaves_with":0}]}`
+const nearly_over = `{"mile":13,"water":1,"stops":[{"mile":14,"arrives_with":0,"leaves_with":0}]}`
+
+fn log_entry(well: Int) -> Text {
+  `{"gap":` + "{well}" + `,"jars_spent":300,"jars_abandoned":0,"camels":3,"hours":100}`
+}
+
+// A file for the gap after mile 113, with these camels and nothing in the sand. Its plan has three
+// camels, and the last of them is on the route to mile 2.
+fn file_with_herd(camels: [Str]) -> Text {
+  piles = List.filled(15, "\{}").join(",")
+  entries = [2, 3, 7, 23, 89].map(well => log_entry(well))
+  drunk = 100 - camels.count(camel => camel.contains("water"))
+  """
+    \{"played_to":"2027-01-07T12:00:00Z","expedition":\{
+      "crossing":\{"gap":113,"capacity":8,"camels":[{camels.join(",")}],"piles":[{piles}],
+        "drawn":100,"drunk":{drunk}},
+      "plan":\{"depots":[2],"routes":[null,null,2]},"guide":\{"stride":2},
+      "hour":200,"camped_at":111,"log":[{entries.join(",")}]}}
+    """
+}
+
+test "a file in which the expedition would be stuck is refused" {
+  camels: List<Str> = each(
+    [at_near_well, at_near_well, at_far_well],  // The route's camel would never come back.
+    [at_near_well, nearly_home, at_far_well],
+    [at_near_well, at_near_well, nearly_over],
+    [at_near_well, nearly_home],  // The route's camel would never join.
+  )
+  expect json.decode_saved<Saved>(file_with_herd(camels)) fails json.Error { .. }
+}
+
+test "the same file with its herd together is read, and gets to the far well" {
+  camels: List<Str> =
+    each([at_near_well, at_near_well, nearly_home], [at_far_well, nearly_over], [nearly_over])
+  var resumed = json.decode_saved<Saved>(file_with_herd(camels)).expedition
+  for _ in 0..102 { resumed.pass_hour() }
+  expect resumed.crossing.gap.start >= 127
+}
+
+const first_release_file: [u8] = embed "golden/first_release.json"
+
+test "a file that the first release saved is still read, and plays on" {
+  var resumed = json.decode_saved<Saved>(first_release_file).expedition
+  expect resumed.crossing.gap.start == 619 and resumed.plan.routes == [2, 2, 4, none]
+  while resumed.crossing.gap.start <= 887 { resumed.pass_hour() }
+  expect resumed.log.map(record => record.gap.start) == [2, 3, 7, 23, 89, 113, 523, 887]
+}

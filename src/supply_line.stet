@@ -16,14 +16,53 @@ pub data Depot {
   trips: Size = 0,  // the shuttles that have yet to set out for it
 }
 
+// Whether these depots lead from the near well to within one load of the far one, and no farther,
+// by legs that a shuttle can walk out and back with a jar to spare.
+pub spec fn spans(depots: [Depot], width: Int, capacity: Int) -> Bool {
+  width - mile_before(depots, depots.size) <= capacity and every index, depot in depots {
+    depot.mile - depot.leg == mile_before(depots, index)
+      and 0 < 2 * depot.leg < capacity
+      and width - (depot.mile - depot.leg) > capacity
+      and every nearer in 0..index { depots[nearer].mile < depot.mile }
+  }
+}
+
+spec fn mile_before(depots: [Depot], index: Int) -> Int {
+  if 0 < index <= depots.size { depots[index - 1].mile } else { 0 }
+}
+
+// Whether each depot that needs no more trips will have the jars for a shuttle that has to pass it.
+pub spec fn allows_for_shuttles(depots: [Depot], crossing: Crossing) -> Bool {
+  every far in 0..depots.size {
+    every near in 0..far {
+      if depots[far].trips > 0 and depots[near].trips == 0 {
+        depots[near].stock_in(crossing.stock()) >= 2 * depots[near].leg
+      }
+    }
+  }
+}
+
+spec fn Depot.stock_in(self, stock: [Int]) -> Int { stock.get(@mile) else 0 }
+
 // Returns the depots that are needed, and the trips that each still needs. These are the `planned`
 // ones, as far as the first from which a full load reaches the far well. Wherever the next of those
 // is out of reach, the guide adds one, `stride` miles on.
 pub fn survey(crossing: Crossing, planned: [Offset], stride: Offset) -> List<Depot> {
   require stride * 2 < crossing.capacity
+  claim spans(result, crossing.gap.width, crossing.capacity)
+  claim allows_for_shuttles(result, crossing)
 
   var depots = List<Depot>(), last: Size = 0
   while crossing.gap.width - last > crossing.capacity {
+    invariant last == mile_before(depots, depots.size)
+    invariant every index, depot in depots {
+      depot.mile - depot.leg == mile_before(depots, index)
+        and 0 < 2 * depot.leg < crossing.capacity
+        and crossing.gap.width - (depot.mile - depot.leg) > crossing.capacity
+        and depot.mile <= last
+        and every nearer in 0..index { depots[nearer].mile < depot.mile }
+    }
+
     var mile: Offset = last + stride
     if planned.first_where(depot => depot > last) is some(next) {
       if (next - last) * 2 < crossing.capacity { mile = next }
@@ -37,11 +76,32 @@ pub fn survey(crossing: Crossing, planned: [Offset], stride: Offset) -> List<Dep
   depots
 }
 
+// Whether the two lists differ only in their trips.
+pub spec fn has_same_sites(depots: [Depot], others: [Depot]) -> Bool {
+  depots.size == others.size and every index, depot in depots {
+    depot.mile == others[index].mile and depot.leg == others[index].leg
+  }
+}
+
 // Works back from the far end, since the shuttles to each depot drink from all of those before it.
 fn count_trips(edit depots: [Depot], crossing: Crossing) {
+  proved require spans(depots, crossing.gap.width, crossing.capacity)
+  claim has_same_sites(depots, old depots)
+  claim allows_for_shuttles(depots, crossing)
+
   yet_to_cross = crossing.camels.count(camel => camel.destination() == 0)
   var passing_shuttles = 0
   for index in reverse 0..depots.size {
+    invariant has_same_sites(depots, old depots) and passing_shuttles >= 0
+    invariant every far in index..depots.size { depots[far].trips <= passing_shuttles }
+    invariant every far in index..depots.size {
+      every near in index..far {
+        if depots[far].trips > 0 and depots[near].trips == 0 {
+          depots[near].stock_in(crossing.stock()) >= 2 * depots[near].leg
+        }
+      }
+    }
+
     edit depot = depots[index]
 
     // A camel that's crossing replaces what it drank, but takes no more than it needs to finish.
@@ -51,6 +111,14 @@ fn count_trips(edit depots: [Depot], crossing: Crossing) {
     missing = max(needed - (pile.jars - pile.reserved) - pile.expected, 0)
     depot.trips = min(missing.ceil_div(crossing.capacity - 2 * depot.leg), countless)
     passing_shuttles += depot.trips
+  }
+}
+
+// Whether the depot at `target` needs a shuttle, and the jars for its way are in the sand.
+pub spec fn can_stock(crossing: Crossing, depots: [Depot], target: Int) -> Bool {
+  0 <= target < depots.size and depots[target].trips > 0 and every near in 0..target {
+    crossing.piles.get(depots[near].mile) is some(pile)
+      and pile.jars - pile.reserved >= 2 * depots[near].leg
   }
 }
 
