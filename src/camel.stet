@@ -32,6 +32,13 @@ pub fn is_provisioned(mile: Size, water: Size, stops: [Stop]) -> Bool {
     and stops[stops.size - 1].leaves_with == 0
 }
 
+// The same for the first part of a trip, which may end with water to spare.
+pub spec fn has_water_for_legs(mile: Size, water: Size, stops: [Stop]) -> Bool {
+  not stops.is_empty() and reaches(mile, water, stops[0]) and every i in 1..stops.size {
+    reaches(stops[i - 1].mile, stops[i - 1].leaves_with, stops[i])
+  }
+}
+
 pub fn Camel.resting_at(mile: Size) -> Camel { Camel { mile } }
 
 // Returns a camel that's setting out from `mile`, or none if the water doesn't match the trip.

@@ -1,7 +1,7 @@
 // The herd and the jars in one gap. This module decides whether a trip is safe, and knows nothing
 // about which trips are useful. Its miles count from the well at the start of the gap.
 import json { Json }
-import ./camel { Camel, Stop }
+import ./camel { Camel, Stop, is_provisioned }
 import ./road { Gap, is_prime }
 
 // The jars in the sand at one mile.
@@ -41,11 +41,11 @@ pub type Crossing {
 
 pub Crossing is Json
 
-spec fn taken_at(stops: [Stop], mile: Int) -> Int {
+pub spec fn taken_at(stops: [Stop], mile: Int) -> Int {
   stops.sum(stop => if stop.mile == mile { stop.jars_taken() } else { 0 })
 }
 
-spec fn left_at(stops: [Stop], mile: Int) -> Int {
+pub spec fn left_at(stops: [Stop], mile: Int) -> Int {
   stops.sum(stop => if stop.mile == mile { stop.jars_left() } else { 0 })
 }
 
@@ -77,14 +77,27 @@ pub fn Crossing.raise_capacity(edit self, capacity: Size) {
   @capacity = capacity
 }
 
+// Whether a camel could leave `start` on this trip with water for every leg, end it at a well, and
+// take only jars that are in the sand and that nobody else counts on.
+pub spec fn Crossing.is_safe(self, start: Size, water: Size, stops: [Stop]) -> Bool {
+  is_provisioned(start, water, stops)
+    and (stops[stops.size - 1].mile == 0 or stops[stops.size - 1].mile == @gap.width)
+    and water <= @capacity
+    and stops.all(stop => stop.mile <= @gap.width and stop.leaves_with <= @capacity)
+    and every mile, pile in @piles { taken_at(stops, mile) <= pile.jars - pile.reserved }
+}
+
 // Fills a resting camel with `water` at its well, reserves the jars that it will take from the
 // sand, and sends it out. Returns false, and changes nothing, if the trip isn't safe.
 pub fn Crossing.send(edit self, index: Size, water: Size, take stops: List<Stop>) -> Bool {
   require index < @camels.size and @camels[index].is_resting()
+  claim result == (old self).is_safe((old @camels)[index].mile, water, old stops)
   claim result or identical(self, old self)
   claim if result {
     @drawn == old @drawn + water and is_prime(@gap.start + @camels[index].mile)
   }
+
+  claim if result { is_booked(@piles, old @piles, old stops) }
 
   leaving = Camel.setting_out(@camels[index].mile, water, stops) else return false
   if not fits(leaving, @gap.width, @capacity) { return false }
@@ -97,15 +110,18 @@ pub fn Crossing.send(edit self, index: Size, water: Size, take stops: List<Stop>
   true
 }
 
-// Returns the piles as they'd be once a camel had announced these stops.
+// Whether `piles` are what the `earlier` ones become once a camel has announced these stops.
+pub spec fn is_booked(piles: [Pile], earlier: [Pile], stops: [Stop]) -> Bool {
+  piles.size == earlier.size and every mile, pile in piles {
+    pile.jars == earlier[mile].jars
+      and pile.reserved == earlier[mile].reserved + taken_at(stops, mile)
+      and pile.expected == earlier[mile].expected + left_at(stops, mile)
+  }
+}
+
 fn with_bookings(piles: [Pile], stops: [Stop]) -> List<Pile> {
   proved require every stop in stops { stop.mile < piles.size }
-  claim result.size == piles.size
-  claim every mile, pile in result {
-    pile.jars == piles[mile].jars
-      and pile.reserved == piles[mile].reserved + taken_at(stops, mile)
-      and pile.expected == piles[mile].expected + left_at(stops, mile)
-  }
+  claim is_booked(result, piles, stops)
 
   var booked = copy piles
   for stop in stops {

@@ -1,8 +1,8 @@
 // Who sets out, and when. This only proposes trips: `Crossing.send` decides whether they're safe.
 import ./camel { Stop }
-import ./crossing { Crossing }
+import ./crossing { Crossing, is_booked }
 import ./plan { Offset, Plan }
-import ./supply_line { Depot, can_stock, has_same_sites }
+import ./supply_line { Depot, can_stock, has_same_sites, spans }
 
 // The guide stocks the depots that no route serves, leading one camel at a time. That's slow, but
 // it means that no plan leaves the expedition stuck.
@@ -118,11 +118,13 @@ fn camel_for_guide(crossing: Crossing, plan: Plan) -> Size? {
 
 fn send_shuttle(edit crossing: Crossing, edit depots: [Depot], index: Size, target: Size) {
   proved require index < crossing.camels.size and crossing.camels[index].is_waiting()
-  proved require not crossing.has_herd_left()
+  proved require not crossing.has_herd_left() and can_stock(crossing, depots, target)
+  proved require spans(depots, crossing.gap.width, crossing.capacity)
   claim has_only_departures(crossing, old crossing) and has_same_sites(depots, old depots)
   claim crossing.is_anyone_out() and not crossing.has_herd_left()
 
   stops = supply_line.shuttle_trip(depots[..target], depots[target], crossing.capacity)
+  proof supply_line.one_leg_to_each_depot(depots[..target])
   send(edit crossing, index, crossing.capacity, stops)
   depots[target].trips -= 1
 }
@@ -130,10 +132,15 @@ fn send_shuttle(edit crossing: Crossing, edit depots: [Depot], index: Size, targ
 // The herd crosses together, once the last shuttle is home.
 fn send_herd_across(edit crossing: Crossing, depots: [Depot]) {
   proved require not crossing.has_herd_left() and not crossing.camels.is_empty()
+  proved require spans(depots, crossing.gap.width, crossing.capacity)
+  proved require depots.all(depot => depot.trips == 0)
+    and supply_line.allows_for_herd(depots, crossing)
   claim has_only_departures(crossing, old crossing)
   claim crossing.is_anyone_out() and crossing.is_herd_together()
 
   if crossing.camels.any(camel => camel.destination() == 0 and not camel.is_resting()) { return }
+  prove crossing.piles.all(pile => pile.expected == 0)
+  prove crossing.camels.count(camel => camel.destination() == 0) == crossing.camels.size
   stops = supply_line.crossing_trip(depots, crossing.gap.width, crossing.capacity)
   water = min(crossing.gap.width, crossing.capacity)
   for index in 0..crossing.camels.size {
@@ -144,11 +151,21 @@ fn send_herd_across(edit crossing: Crossing, depots: [Depot]) {
     }
 
     invariant every later in index..crossing.camels.size { crossing.camels[later].is_waiting() }
+    invariant every depot in depots {
+      crossing.piles[depot.mile].jars - crossing.piles[depot.mile].reserved
+        >= (crossing.camels.size - index) * depot.top_up(crossing.gap.width, crossing.capacity)
+    }
 
     if crossing.camels[index].is_waiting() { send(edit crossing, index, water, stops) }
   }
 }
 
 fn send(edit crossing: Crossing, index: Size, water: Size, take stops: List<Stop>) {
+  // Every trip that's proposed is safe, so this never ends the program.
+  proved require index < crossing.camels.size and crossing.camels[index].is_waiting()
+  proved require crossing.is_safe(0, water, stops)
+  claim Crossing.send never returned false
+  claim is_booked(crossing.piles, old crossing.piles, old stops)
+
   if not crossing.send(index, water, stops) { panic("the supply line proposed an unsafe trip") }
 }

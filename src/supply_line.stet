@@ -2,8 +2,8 @@
 //
 // A shuttle leaves the well full, tops up at each depot that it passes, and turns back at its own.
 // It keeps just enough to get back to the one before, and lives off the depots on its way home.
-import ./camel { Stop }
-import ./crossing { Crossing }
+import ./camel { Stop, has_water_for_legs, is_provisioned }
+import ./crossing { Crossing, left_at, taken_at }
 import ./plan { Offset }
 
 // Trips multiply from one depot to the next, so a bad plan can need more than an Int holds. No
@@ -16,13 +16,18 @@ pub data Depot {
   trips: Size = 0,  // the shuttles that have yet to set out for it
 }
 
-// Whether these depots lead from the near well to within one load of the far one, and no farther,
-// by legs that a shuttle can walk out and back with a jar to spare.
+// Whether these depots lead from the near well to within one load of the far one, and no farther.
 pub spec fn spans(depots: [Depot], width: Int, capacity: Int) -> Bool {
-  width - mile_before(depots, depots.size) <= capacity and every index, depot in depots {
+  is_chain(depots, capacity)
+    and width - mile_before(depots, depots.size) <= capacity
+    and every depot in depots { width - (depot.mile - depot.leg) > capacity }
+}
+
+// Whether a shuttle can walk to each depot from the one before, and back, with a jar to spare.
+spec fn is_chain(depots: [Depot], capacity: Int) -> Bool {
+  every index, depot in depots {
     depot.mile - depot.leg == mile_before(depots, index)
       and 0 < 2 * depot.leg < capacity
-      and width - (depot.mile - depot.leg) > capacity
       and every nearer in 0..index { depots[nearer].mile < depot.mile }
   }
 }
@@ -42,6 +47,21 @@ pub spec fn allows_for_shuttles(depots: [Depot], crossing: Crossing) -> Bool {
   }
 }
 
+// Whether each depot that needs no more trips will have the jars for the herd to pass it.
+pub spec fn allows_for_herd(depots: [Depot], crossing: Crossing) -> Bool {
+  every depot in depots { depot.trips > 0 or depot.can_water_herd(crossing) }
+}
+
+spec fn Depot.can_water_herd(self, crossing: Crossing) -> Bool {
+  yet_to_cross = crossing.camels.count(camel => camel.destination() == 0)
+  @stock_in(crossing.stock()) >= yet_to_cross * @top_up(crossing.gap.width, crossing.capacity)
+}
+
+// The jars that a camel takes from this depot on its way to the far well.
+pub spec fn Depot.top_up(self, width: Int, capacity: Int) -> Int {
+  min(@leg, width - @mile + @leg - capacity)
+}
+
 spec fn Depot.stock_in(self, stock: [Int]) -> Int { stock.get(@mile) else 0 }
 
 // Returns the depots that are needed, and the trips that each still needs. These are the `planned`
@@ -50,7 +70,7 @@ spec fn Depot.stock_in(self, stock: [Int]) -> Int { stock.get(@mile) else 0 }
 pub fn survey(crossing: Crossing, planned: [Offset], stride: Offset) -> List<Depot> {
   require stride * 2 < crossing.capacity
   claim spans(result, crossing.gap.width, crossing.capacity)
-  claim allows_for_shuttles(result, crossing)
+  claim allows_for_shuttles(result, crossing) and allows_for_herd(result, crossing)
 
   var depots = List<Depot>(), last: Size = 0
   while crossing.gap.width - last > crossing.capacity {
@@ -87,13 +107,17 @@ pub spec fn has_same_sites(depots: [Depot], others: [Depot]) -> Bool {
 fn count_trips(edit depots: [Depot], crossing: Crossing) {
   proved require spans(depots, crossing.gap.width, crossing.capacity)
   claim has_same_sites(depots, old depots)
-  claim allows_for_shuttles(depots, crossing)
+  claim allows_for_shuttles(depots, crossing) and allows_for_herd(depots, crossing)
 
   yet_to_cross = crossing.camels.count(camel => camel.destination() == 0)
   var passing_shuttles = 0
   for index in reverse 0..depots.size {
     invariant has_same_sites(depots, old depots) and passing_shuttles >= 0
     invariant every far in index..depots.size { depots[far].trips <= passing_shuttles }
+    invariant every far in index..depots.size {
+      depots[far].trips > 0 or depots[far].can_water_herd(crossing)
+    }
+
     invariant every far in index..depots.size {
       every near in index..far {
         if depots[far].trips > 0 and depots[near].trips == 0 {
@@ -130,9 +154,35 @@ pub fn Depot.can_water_shuttle(self, crossing: Crossing) -> Bool {
 
 // The stops of a shuttle that leaves the well full, passes `on_the_way` and stocks `target`.
 pub fn shuttle_trip(on_the_way: [Depot], target: Depot, capacity: Size) -> List<Stop> {
+  proved require is_chain(on_the_way, capacity) and 0 < 2 * target.leg < capacity
+  proved require target.mile - target.leg == mile_before(on_the_way, on_the_way.size)
+  claim is_provisioned(0, capacity, result) and result[result.size - 1].mile == 0
+  claim every stop in result { stop.mile <= target.mile and stop.leaves_with <= capacity }
+  claim every mile: Size { taken_at(result, mile) == 2 * leg_to(on_the_way, mile) }
+  claim every mile: Size {
+    left_at(result, mile) == if mile == target.mile { capacity - 2 * target.leg } else { 0 }
+  }
+
   var stops = on_the_way.map(depot => depot.outward_stop(capacity, leaves_with: capacity))
+  prove every mile: Size {
+    taken_at(stops, mile) == leg_to(on_the_way, mile) and left_at(stops, mile) == 0
+  }
+
   stops.push(target.outward_stop(capacity, leaves_with: target.leg))
-  for depot in reverse on_the_way {
+  for _index, depot in reverse on_the_way {
+    invariant has_water_for_legs(0, capacity, stops)
+    invariant stops[stops.size - 1].mile - stops[stops.size - 1].leaves_with
+      == mile_before(on_the_way, _index)
+    invariant stops[stops.size - 1].leaves_with > 0
+    invariant every stop in stops { stop.mile <= target.mile and stop.leaves_with <= capacity }
+    invariant every mile: Size {
+      taken_at(stops, mile) == leg_to(on_the_way, mile) + leg_to(on_the_way[_index..], mile)
+    }
+
+    invariant every mile: Size {
+      left_at(stops, mile) == if mile == target.mile { capacity - 2 * target.leg } else { 0 }
+    }
+
     stops.push(Stop { mile: depot.mile, arrives_with: 0, leaves_with: depot.leg })
   }
 
@@ -142,11 +192,58 @@ pub fn shuttle_trip(on_the_way: [Depot], target: Depot, capacity: Size) -> List<
 
 // The stops of a camel that crosses to the far well.
 pub fn crossing_trip(depots: [Depot], width: Size, capacity: Size) -> List<Stop> {
+  proved require width > 0 and spans(depots, width, capacity)
+  claim is_provisioned(0, min(width, capacity), result) and result[result.size - 1].mile == width
+  claim every stop in result { stop.mile <= width and stop.leaves_with <= capacity }
+  claim every depot in depots {
+    taken_at(result, depot.mile) == depot.top_up(width, capacity)
+  }
+
+  claim every mile: Size {
+    taken_at(result, mile) == 0 or depots.any(depot => depot.mile == mile)
+  }
+
   var stops = depots.map(depot => depot.outward_stop(capacity, min(capacity, width - depot.mile)))
   stops.push(Stop { mile: width, arrives_with: 0, leaves_with: 0 })
+  prove every index, depot in depots {
+    stops[index].mile == depot.mile and stops[index].jars_taken() == depot.top_up(width, capacity)
+  }
+
+  proof one_way_trip_takes_once(stops)
   stops
 }
 
 fn Depot.outward_stop(self, capacity: Size, leaves_with: Size) -> Stop {
   Stop { mile: @mile, arrives_with: capacity - @leg, leaves_with }
+}
+
+// The leg that ends at this mile, or 0 if there's no depot there.
+pub spec fn leg_to(depots: [Depot], mile: Int) -> Int {
+  depots.sum(depot => if depot.mile == mile { depot.leg } else { 0 })
+}
+
+pub proof fn one_leg_to_each_depot(depots: [Depot]) {
+  require every far in 0..depots.size {
+    every near in 0..far { depots[near].mile < depots[far].mile }
+  }
+
+  claim every depot in depots { leg_to(depots, depot.mile) == depot.leg }
+  claim every mile: Size {
+    leg_to(depots, mile) == 0 or depots.any(depot => depot.mile == mile)
+  }
+
+  if not depots.is_empty() { one_leg_to_each_depot(depots[..depots.size - 1]) }
+}
+
+proof fn one_way_trip_takes_once(stops: [Stop]) {
+  require every far in 0..stops.size {
+    every near in 0..far { stops[near].mile < stops[far].mile }
+  }
+
+  claim every stop in stops { taken_at(stops, stop.mile) == stop.jars_taken() }
+  claim every mile: Size {
+    taken_at(stops, mile) == 0 or stops.any(stop => stop.mile == mile)
+  }
+
+  if not stops.is_empty() { one_way_trip_takes_once(stops[..stops.size - 1]) }
 }
