@@ -138,8 +138,12 @@ pub fn Crossing.pass_hour(edit self) {
   claim @camels.size == (old @camels).size
   claim every index, camel in @camels { camel.is_hour_after((old @camels)[index]) }
   claim @drunk == old @drunk + (old @camels).count(camel => not camel.is_resting())
+  claim @stock() == (old self).stock()
+  claim @jars_set_aside() + @drunk <= (old self).jars_set_aside() + old @drunk
 
   for index in 0..@camels.size {
+    invariant @stock() == (old self).stock()
+    invariant @jars_set_aside() + @drunk <= (old self).jars_set_aside() + old @drunk
     invariant @camels.size == (old @camels).size
     invariant every done in 0..index { @camels[done].is_hour_after((old @camels)[done]) }
     invariant every later in index..@camels.size { @camels[later] == (old @camels)[later] }
@@ -154,6 +158,7 @@ fn Crossing.walk(edit self, index: Size) {
   claim @gap == old @gap and @capacity == old @capacity and @drawn == old @drawn
   claim @camels.size == (old @camels).size
   claim @drunk == old @drunk + 1
+  claim @stock() == (old self).stock() and @jars_set_aside() < (old self).jars_set_aside()
   claim @camels[index].is_hour_after((old @camels)[index])
   claim @camels == (old @camels).with_item_at(index, @camels[index])
 
@@ -181,6 +186,13 @@ pub spec fn Crossing.is_anyone_out(self) -> Bool { @camels.any(camel => not came
 // The jars at each mile that nobody counts on, including those that are on their way.
 pub spec fn Crossing.stock(self) -> [Int] {
   @piles.map(pile => pile.jars - pile.reserved + pile.expected)
+}
+
+// The water that's still to be used by the trips that are under way.
+pub spec fn Crossing.jars_set_aside(self) -> Int {
+  claim result >= 0
+
+  @camels.sum(camel => camel.water) + @piles.sum(pile => pile.reserved)
 }
 
 // Whether the whole herd is resting at the far well.

@@ -2,7 +2,8 @@
 import ./camel { Stop }
 import ./crossing { Crossing, is_booked }
 import ./plan { Offset, Plan }
-import ./supply_line { Depot, can_stock, has_same_sites, spans }
+import ./progress { Haul }
+import ./supply_line { Depot, can_stock, mile_before, spans }
 
 // The guide stocks the depots that no route serves, leading one camel at a time. That's slow, but
 // it means that no plan leaves the expedition stuck.
@@ -46,9 +47,15 @@ pub fn send_camels(edit crossing: Crossing, plan: Plan, edit guide: Guide) {
   proved require crossing.has_herd_left() or plan.routes.size == crossing.camels.size
   claim has_only_departures(crossing, old crossing) and guide.stride == old guide.stride
   claim crossing.is_herd_together()
+  claim if guide.leading is some(led) { led < crossing.camels.size }
 
   // Whatever the plan, there's work for at least one camel.
   claim crossing.is_anyone_out() or (old crossing).is_finished()
+
+  // No trip is in vain.
+  spec haul = Haul.of(old crossing, plan.depots, old guide.stride)
+  claim crossing == old crossing
+    or haul.departures_left(crossing) < haul.departures_left(old crossing)
 
   if guide.leading is some(led) and crossing.camels[led].is_resting() { guide.leading = none }
   if not crossing.camels.any(camel => camel.is_waiting()) { return }
@@ -62,18 +69,21 @@ pub fn send_camels(edit crossing: Crossing, plan: Plan, edit guide: Guide) {
   spec nearest = depots.find_where(depot => depot.trips > 0) else 0
   prove crossing.is_anyone_out() or crossing.piles.all(pile => pile.expected == 0)
   prove crossing.is_anyone_out() or can_stock(crossing, depots, nearest)
-  spec surveyed = depots
 
   // The farthest depots come first, since they need all of the others to be stocked at once.
   for target in reverse 0..depots.size {
     invariant has_only_departures(crossing, old crossing) and not crossing.has_herd_left()
-    invariant has_same_sites(depots, surveyed)
+    invariant haul.needs(depots, crossing.stock())
+    invariant crossing == old crossing
+      or haul.departures_left(crossing) < haul.departures_left(old crossing)
     invariant crossing.is_anyone_out() or can_stock(crossing, depots, nearest)
     invariant crossing.is_anyone_out() or nearest < target or not served.has(nearest)
 
     for index in 0..crossing.camels.size {
       invariant has_only_departures(crossing, old crossing) and not crossing.has_herd_left()
-      invariant has_same_sites(depots, surveyed)
+      invariant haul.needs(depots, crossing.stock())
+      invariant crossing == old crossing
+        or haul.departures_left(crossing) < haul.departures_left(old crossing)
       invariant crossing.is_anyone_out() or can_stock(crossing, depots, nearest)
       invariant crossing.is_anyone_out() or nearest <= target or not served.has(nearest)
       invariant crossing.is_anyone_out()
@@ -82,7 +92,7 @@ pub fn send_camels(edit crossing: Crossing, plan: Plan, edit guide: Guide) {
 
       if served[index] == target and crossing.camels[index].is_waiting() {
         if not is_worth_a_trip(crossing, depots, target) { break }
-        send_shuttle(edit crossing, edit depots, index, target)
+        send_shuttle(edit crossing, edit depots, index, target, proof_only(haul))
       }
     }
   }
@@ -93,7 +103,7 @@ pub fn send_camels(edit crossing: Crossing, plan: Plan, edit guide: Guide) {
     invariant crossing.is_anyone_out() or nearest < target
 
     if not served.has(target) and is_worth_a_trip(crossing, depots, target) {
-      send_shuttle(edit crossing, edit depots, index, target)
+      send_shuttle(edit crossing, edit depots, index, target, proof_only(haul))
       guide.leading = index
       return
     }
@@ -116,16 +126,46 @@ fn camel_for_guide(crossing: Crossing, plan: Plan) -> Size? {
   crossing.camels.find_where(camel => camel.is_waiting())
 }
 
-fn send_shuttle(edit crossing: Crossing, edit depots: [Depot], index: Size, target: Size) {
+fn send_shuttle(
+  edit crossing: Crossing,
+  edit depots: [Depot],
+  index: Size,
+  target: Size,
+  haul: ProofOnly<Haul>,
+) {
   proved require index < crossing.camels.size and crossing.camels[index].is_waiting()
   proved require not crossing.has_herd_left() and can_stock(crossing, depots, target)
-  proved require spans(depots, crossing.gap.width, crossing.capacity)
-  claim has_only_departures(crossing, old crossing) and has_same_sites(depots, old depots)
+  proved require haul.is_of(crossing) and haul.needs(depots, crossing.stock())
+  claim has_only_departures(crossing, old crossing) and haul.needs(depots, crossing.stock())
+  claim haul.departures_left(crossing) == haul.departures_left(old crossing) - 1
   claim crossing.is_anyone_out() and not crossing.has_herd_left()
 
   stops = supply_line.shuttle_trip(depots[..target], depots[target], crossing.capacity)
   proof supply_line.one_leg_to_each_depot(depots[..target])
   send(edit crossing, index, crossing.capacity, stops)
+
+  prove not crossing.has_herd_left()
+  spec now = crossing.stock()
+  spec earlier = (old crossing).stock()
+  prove haul.has_sent(depots, target, now, earlier)
+  prove every first in 0..=depots.size {
+    haul.shuttles_past(mile_before(depots, first), now)
+      == haul.shuttles_past(mile_before(depots, first), earlier)
+        - if first <= target { 1 } else { 0 }
+  } by {
+    progress.one_shuttle_fewer(haul, depots, target, now, earlier, first)
+  }
+
+  prove every at, depot in depots {
+    haul.trips_to(depot, now) == haul.trips_to(depot, earlier) - if at == target { 1 } else { 0 }
+  } by {
+    prove mile_before(depots, at + 1) == depot.mile
+  }
+
+  prove haul.shuttles_past(0, now) == haul.shuttles_past(0, earlier) - 1 by {
+    prove mile_before(depots, 0) == 0
+  }
+
   depots[target].trips -= 1
 }
 
@@ -137,6 +177,7 @@ fn send_herd_across(edit crossing: Crossing, depots: [Depot]) {
     and supply_line.allows_for_herd(depots, crossing)
   claim has_only_departures(crossing, old crossing)
   claim crossing.is_anyone_out() and crossing.is_herd_together()
+  claim crossing == old crossing or crossing.has_herd_left()
 
   if crossing.camels.any(camel => camel.destination() == 0 and not camel.is_resting()) { return }
   prove crossing.piles.all(pile => pile.expected == 0)
@@ -166,6 +207,8 @@ fn send(edit crossing: Crossing, index: Size, water: Size, take stops: List<Stop
   proved require crossing.is_safe(0, water, stops)
   claim Crossing.send never returned false
   claim is_booked(crossing.piles, old crossing.piles, old stops)
+  claim has_only_departures(crossing, old crossing) and crossing.camels[index].stops == old stops
+  claim crossing.camels == (old crossing.camels).with_item_at(index, crossing.camels[index])
 
   if not crossing.send(index, water, stops) { panic("the supply line proposed an unsafe trip") }
 }

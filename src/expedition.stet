@@ -5,6 +5,7 @@ import ./crossing { Crossing }
 import ./dispatch { Guide }
 import ./plan { Offset, Plan }
 import ./prices { first_capacity, first_herd_size }
+import ./progress { Haul }
 import ./road { Gap }
 
 // All that the player can do. Camels that are out finish their trips whatever is ordered.
@@ -99,6 +100,12 @@ pub fn Expedition.pass_hour(edit self) {
     }
   }
 
+  // Every hour brings the far well nearer.
+  claim @crossing.gap != gap
+    or @departures_left() < (old self).departures_left()
+    or (@departures_left() == (old self).departures_left()
+      and @crossing.jars_set_aside() < (old @crossing).jars_set_aside())
+
   // The log gains an entry just when a record gap has been crossed, with all the water drawn for
   // it.
   claim if @crossing.gap != gap and is_record {
@@ -124,6 +131,29 @@ pub fn Expedition.pass_hour(edit self) {
   }
 
   dispatch.send_camels(edit @crossing, @plan, edit @guide)
+}
+
+spec fn Expedition.departures_left(self) -> Int {
+  Haul.of(@crossing, @plan.depots, @guide.stride).departures_left(@crossing)
+}
+
+// Left alone with any plan, at any hour of any crossing, the expedition reaches the next well. The
+// game doesn't call this, and it's here for its claims.
+pub fn Expedition.finish_gap(edit self) {
+  claim terminates
+  claim @crossing.gap.start == (old @crossing).gap.start + (old @crossing).gap.width
+
+  gap = @crossing.gap
+  while @crossing.gap == gap {
+    invariant @crossing.gap == gap or @crossing.gap.start == gap.start + gap.width
+    decreases (
+      if @crossing.gap == gap { 1 } else { 0 },
+      @departures_left(),
+      @crossing.jars_set_aside(),
+    )
+
+    @pass_hour()
+  }
 }
 
 fn log_entry(crossing: Crossing, hours: Size) -> Record {

@@ -2,7 +2,7 @@ import json
 import random
 
 fn Expedition.travel_to(edit self, mile: Int) {
-  while @crossing.gap.start < mile { @pass_hour() }
+  while @crossing.gap.start < mile { @finish_gap() }
 }
 
 test "the caravan walks from well to well at a mile an hour" {

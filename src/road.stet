@@ -74,7 +74,12 @@ fn gap_from_well(start: Size) -> Gap {
   claim result.start == start
 
   var end = start + 1
-  while not has_well(end) { end += 1 }
+  while not has_well(end) {
+    // The primes never run out, but the proof only uses that an Int does.
+    decreases Int.max_value() - end
+
+    end += 1
+  }
 
   Gap { start, width: end - start }
 }

@@ -5,6 +5,7 @@
 import ./camel { Stop, has_water_for_legs, is_provisioned }
 import ./crossing { Crossing, left_at, taken_at }
 import ./plan { Offset }
+import ./progress { Haul }
 
 // Trips multiply from one depot to the next, so a bad plan can need more than an Int holds. No
 // expedition could make this many, so a count stops here, and then means "at least this many".
@@ -32,7 +33,7 @@ spec fn is_chain(depots: [Depot], capacity: Int) -> Bool {
   }
 }
 
-spec fn mile_before(depots: [Depot], index: Int) -> Int {
+pub spec fn mile_before(depots: [Depot], index: Int) -> Int {
   if 0 < index <= depots.size { depots[index - 1].mile } else { 0 }
 }
 
@@ -62,14 +63,15 @@ pub spec fn Depot.top_up(self, width: Int, capacity: Int) -> Int {
   min(@leg, width - @mile + @leg - capacity)
 }
 
-spec fn Depot.stock_in(self, stock: [Int]) -> Int { stock.get(@mile) else 0 }
+pub spec fn Depot.stock_in(self, stock: [Int]) -> Int { stock.get(@mile) else 0 }
 
 // Returns the depots that are needed, and the trips that each still needs. These are the `planned`
 // ones, as far as the first from which a full load reaches the far well. Wherever the next of those
 // is out of reach, the guide adds one, `stride` miles on.
 pub fn survey(crossing: Crossing, planned: [Offset], stride: Offset) -> List<Depot> {
   require stride * 2 < crossing.capacity
-  claim spans(result, crossing.gap.width, crossing.capacity)
+  spec haul = Haul.of(crossing, planned, stride)
+  claim haul.needs(result, crossing.stock())
   claim allows_for_shuttles(result, crossing) and allows_for_herd(result, crossing)
 
   var depots = List<Depot>(), last: Size = 0
@@ -80,6 +82,7 @@ pub fn survey(crossing: Crossing, planned: [Offset], stride: Offset) -> List<Dep
         and 0 < 2 * depot.leg < crossing.capacity
         and crossing.gap.width - (depot.mile - depot.leg) > crossing.capacity
         and depot.mile <= last
+        and depot.mile == haul.depot_after(depot.mile - depot.leg)
         and every nearer in 0..index { depots[nearer].mile < depot.mile }
     }
 
@@ -92,7 +95,7 @@ pub fn survey(crossing: Crossing, planned: [Offset], stride: Offset) -> List<Dep
     last = mile
   }
 
-  count_trips(edit depots, crossing)
+  count_trips(edit depots, crossing, proof_only(haul))
   depots
 }
 
@@ -104,15 +107,20 @@ pub spec fn has_same_sites(depots: [Depot], others: [Depot]) -> Bool {
 }
 
 // Works back from the far end, since the shuttles to each depot drink from all of those before it.
-fn count_trips(edit depots: [Depot], crossing: Crossing) {
-  proved require spans(depots, crossing.gap.width, crossing.capacity)
-  claim has_same_sites(depots, old depots)
+fn count_trips(edit depots: [Depot], crossing: Crossing, haul: ProofOnly<Haul>) {
+  proved require haul.is_of(crossing) and haul.has_sites(depots)
+  claim haul.needs(depots, crossing.stock())
   claim allows_for_shuttles(depots, crossing) and allows_for_herd(depots, crossing)
 
   yet_to_cross = crossing.camels.count(camel => camel.destination() == 0)
   var passing_shuttles = 0
   for index in reverse 0..depots.size {
     invariant has_same_sites(depots, old depots) and passing_shuttles >= 0
+    invariant passing_shuttles <= haul.shuttles_past(mile_before(depots, index), crossing.stock())
+    invariant every far in index..depots.size {
+      depots[far].trips <= haul.trips_to(depots[far], crossing.stock())
+    }
+
     invariant every far in index..depots.size { depots[far].trips <= passing_shuttles }
     invariant every far in index..depots.size {
       depots[far].trips > 0 or depots[far].can_water_herd(crossing)
@@ -133,8 +141,17 @@ fn count_trips(edit depots: [Depot], crossing: Crossing) {
     needed = yet_to_cross * top_up + passing_shuttles * 2 * depot.leg
     pile = crossing.piles[depot.mile]
     missing = max(needed - (pile.jars - pile.reserved) - pile.expected, 0)
-    depot.trips = min(missing.ceil_div(crossing.capacity - 2 * depot.leg), countless)
-    passing_shuttles += depot.trips
+    trips = min(missing.ceil_div(crossing.capacity - 2 * depot.leg), countless)
+
+    spec passing = haul.shuttles_past(depot.mile, crossing.stock())
+    spec jars = depot.stock_in(crossing.stock())
+    prove needed <= haul.herd_size * top_up + passing * 2 * depot.leg
+    prove jars == pile.jars - pile.reserved + pile.expected
+    prove trips == 0 or (trips - 1) * (haul.capacity - 2 * depot.leg) < needed - jars
+    prove trips <= haul.trips_over(depot.mile - depot.leg, depot.leg, passing, jars)
+    prove trips <= haul.trips_to(depot, crossing.stock())
+    depot.trips = trips
+    passing_shuttles += trips
   }
 }
 
