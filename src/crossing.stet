@@ -39,6 +39,9 @@ pub type Crossing {
   // Every jar drawn has been drunk, is being carried or is in the sand.
   claim @drawn == @drunk + @camels.sum(camel => camel.water) + @piles.sum(pile => pile.jars)
 
+  // No camel has got where it is without drinking.
+  claim @drunk >= @camels.sum(camel => camel.mile)
+
 pub Crossing is Json
 
 pub spec fn taken_at(stops: [Stop], mile: Int) -> Int {

@@ -33,6 +33,7 @@ pub spec fn has_only_departures(now: Crossing, earlier: Crossing) -> Bool {
   now.gap == earlier.gap
     and now.capacity == earlier.capacity
     and now.drunk == earlier.drunk
+    and now.piles.map(pile => pile.jars) == earlier.piles.map(pile => pile.jars)
     and now.camels.size == earlier.camels.size
     and every index, camel in now.camels {
       camel == earlier.camels[index]

@@ -42,6 +42,14 @@ pub type Expedition {
   claim @guide.stride * 2 < @crossing.capacity and @camped_at <= @hour
   claim every i in 1..@log.size { @log[i - 1].gap.width < @log[i].gap.width }
 
+  // No crossing is logged as quicker or cheaper than walking straight across.
+  claim every camel in @crossing.camels { camel.mile <= @hour - @camped_at }
+  claim every record in @log {
+    record.camels >= 1
+      and record.hours >= record.gap.width
+      and record.jars_spent - record.jars_abandoned >= record.camels * record.gap.width
+  }
+
   // The expedition never waits.
   claim @crossing.is_anyone_out()
   claim @crossing.is_herd_together()
@@ -51,6 +59,9 @@ pub Expedition is Json
 
 pub fn Expedition.new() -> Expedition {
   claim result.crossing.gap.start == 2 and result.log.is_empty()
+  claim result.hour == 0
+    and result.crossing.drunk == 0
+    and result.crossing.piles.all(pile => pile.jars == 0)
 
   var plan = Plan.new()
   for _ in 0..first_herd_size { plan.add_camel() }
@@ -64,6 +75,7 @@ pub fn Expedition.new() -> Expedition {
 pub fn camp_before(gap: Gap, capacity: Size, plan: Plan) -> Crossing {
   claim result.gap == gap and result.capacity == capacity
   claim result.camels.size == plan.routes.size and result.camels.all(camel => camel.is_waiting())
+  claim result.drunk == 0 and result.piles.all(pile => pile.jars == 0)
 
   var crossing = Crossing.new(gap, capacity)
   for _ in plan.routes { crossing.add_camel() }
@@ -85,7 +97,8 @@ pub fn Expedition.pass_hour(edit self) {
   spec gap = (old @crossing).gap
   spec herd = (old @crossing).camels
   spec is_record = (old @log).all(record => record.gap.width < gap.width)
-  claim @hour == old @hour + 1
+  spec drunk = (old @crossing).drunk + herd.count(camel => not camel.is_resting())
+  claim @hour == old @hour + 1 and @plan == old @plan
 
   // It stays in its gap or moves on to the very next one.
   claim @crossing.gap == gap or @crossing.gap.start == gap.start + gap.width
@@ -106,15 +119,29 @@ pub fn Expedition.pass_hour(edit self) {
     or (@departures_left() == (old self).departures_left()
       and @crossing.jars_set_aside() < (old @crossing).jars_set_aside())
 
-  // The log gains an entry just when a record gap has been crossed, with all the water drawn for
-  // it.
+  // The log gains an entry just when a record gap has been crossed. It has all the water drawn for
+  // the gap, and what the camels didn't drink of that was left in the sand.
   claim if @crossing.gap != gap and is_record {
     @log.last() is some(entry)
       and @log == old @log + [entry]
       and entry.gap == gap
       and entry.jars_spent == old @crossing.drawn
+      and entry.jars_abandoned == entry.jars_spent - drunk
+      and entry.camels == herd.size
+      and entry.hours == @hour - old @camped_at
   } else {
     @log == old @log
+  }
+
+  // Those counts start from nothing at each well, and run on until the next.
+  claim if @crossing.gap == gap {
+    @camped_at == old @camped_at and @crossing.drunk == drunk
+  } else {
+    @camped_at == @hour
+      and @crossing.drunk == 0
+      and @crossing.piles.all(pile => pile.jars == 0)
+      and @crossing.camels.all(camel => camel.mile == 0)
+      and @crossing.camels.size == @plan.routes.size
   }
 
   @hour += 1
@@ -157,6 +184,12 @@ pub fn Expedition.finish_gap(edit self) {
 }
 
 fn log_entry(crossing: Crossing, hours: Size) -> Record {
+  proved require crossing.is_finished()
+  claim result.jars_spent - result.jars_abandoned == crossing.drunk
+  claim crossing.drunk >= result.camels * result.gap.width
+
+  prove crossing.camels.sum(camel => camel.water) == 0
+  prove crossing.camels.sum(camel => camel.mile) == crossing.camels.size * crossing.gap.width
   Record {
     gap: crossing.gap,
     jars_spent: crossing.drawn,
@@ -174,6 +207,9 @@ pub fn Expedition.obey(edit self, order: Order) {
   claim if fails { identical(self, old self) }
   claim @log == old @log and @crossing.piles == (old @crossing).piles
   claim @crossing.gap == (old @crossing).gap and @crossing.drawn == (old @crossing).drawn
+  claim @hour == old @hour
+    and @camped_at == old @camped_at
+    and @crossing.drunk == (old @crossing).drunk
 
   // No order moves a camel, or changes its water or its trip.
   claim (old @crossing).camels.is_prefix_of(@crossing.camels)

@@ -21,6 +21,8 @@ test "a file that breaks a rule is refused" {
     (`"jars":8,"reserved":4`, `"jars":8,"reserved":0`),  // a jar that could be promised again
     (`"jars":8`, `"jars":80`),                           // water from nowhere
     (`"capacity":8`, `"capacity":2`),
+    (`"jars_spent":24`, `"jars_spent":23`),  // too few for three camels to walk 8 miles
+    (`"hours":8`, `"hours":7`),
     (`"leading":2`, `"leading":3`),
   )
   text = json.encode(in_mid_crossing())
