@@ -1,5 +1,7 @@
 // The whole expedition: where it is, what it owns, and its log. It knows nothing about the screen
 // or the clock, and the same orders at the same hours always give the same result.
+part proofs/log
+
 import json { Json }
 import ./crossing { Crossing }
 import ./dispatch { Guide }
@@ -7,6 +9,7 @@ import ./plan { Offset, Plan }
 import ./prices { first_capacity, first_herd_size }
 import ./progress { Haul }
 import ./road { Gap }
+import ./sieve
 
 // All that the player can do. Camels that are out finish their trips whatever is ordered.
 pub type Order =
@@ -42,6 +45,11 @@ pub type Expedition {
   claim @guide.stride * 2 < @crossing.capacity and @camped_at <= @hour
   claim every i in 1..@log.size { @log[i - 1].gap.width < @log[i].gap.width }
 
+  // The log starts where the road does, and each record stood until the next one, or until now.
+  claim (@log.first()?.gap else @crossing.gap).start == 2
+  claim every i in 1..@log.size { is_record_before(@log[i - 1].gap, @log[i].gap) }
+  claim if @log.last() is some(latest) { is_record_before(latest.gap, @crossing.gap) }
+
   // No crossing is logged as quicker or cheaper than walking straight across.
   claim every camel in @crossing.camels { camel.mile <= @hour - @camped_at }
   claim every record in @log {
@@ -56,6 +64,27 @@ pub type Expedition {
   claim @crossing.has_herd_left() or @crossing.camels.size == @plan.routes.size
 
 pub Expedition is Json
+
+fn is_record_before(record: Gap, later: Gap) -> Bool {
+  record.start < later.start and sieve.stands_until(record, later)
+}
+
+// The log has every record gap that's behind the expedition, and no other gap.
+pub proof fn log_has_just_the_records(expedition: Expedition, gap: Gap) {
+  spec log = expedition.log
+  claim log.any(record => record.gap == gap)
+    == (gap.start < expedition.crossing.gap.start and gap.is_record())
+
+  prove every index in 0..log.size { log[index].gap.is_record() } by {
+    if index > 0 { widest_so_far(expedition, index - 1) }
+  }
+
+  prove every index in 0..log.size { log[index].gap.start < expedition.crossing.gap.start } by {
+    entry_is_behind(expedition, index)
+  }
+
+  if not log.is_empty() { widest_so_far(expedition, log.size - 1) }
+}
 
 pub fn Expedition.new() -> Expedition {
   claim result.crossing.gap.start == 2 and result.log.is_empty()

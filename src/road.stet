@@ -27,7 +27,7 @@ pub fn has_well(mile: Int) -> Bool {
 }
 
 // Divisors come in pairs, so a search for one can stop at the square root.
-proof fn has_small_partner(n: Int, large: Int, limit: Int) {
+pub proof fn has_small_partner(n: Int, large: Int, limit: Int) {
   require 2 <= limit <= large < n and limit * limit > n
   claim if n % large == 0 { 2 <= n / large < limit and n % (n / large) == 0 }
 }
@@ -67,6 +67,18 @@ pub fn Gap.next(self) -> Gap {
   claim result.start == @start + @width
 
   gap_from_well(@end())
+}
+
+// Whether this gap is wider than every one before it on the road.
+pub spec fn Gap.is_record(self) -> Bool {
+  every earlier: Gap { earlier.start >= @start or earlier.width < @width }
+}
+
+// Whether each well from `first` up to `end` has another within this many miles after it.
+pub spec fn is_never_dry_for(miles: Int, first: Int, end: Int) -> Bool {
+  every well in first..end {
+    not is_prime(well) or any next in well + 1..=well + miles { is_prime(next) }
+  }
 }
 
 fn gap_from_well(start: Size) -> Gap {

@@ -41,9 +41,9 @@ fn log_entry(well: Int) -> Text {
 
 // A file for the gap after mile 113, with these camels and nothing in the sand. Its plan has three
 // camels, and the last of them is on the route to mile 2.
-fn file_with_herd(camels: [Str]) -> Text {
+fn file_with_herd(camels: [Str], log: [Int] = [2, 3, 7, 23, 89]) -> Text {
   piles = List.filled(15, "\{}").join(",")
-  entries = [2, 3, 7, 23, 89].map(well => log_entry(well))
+  entries = log.map(well => log_entry(well))
   drunk = 100 - camels.count(camel => camel.contains("water"))
   """
     \{"played_to":"2027-01-07T12:00:00Z","expedition":\{
@@ -70,6 +70,19 @@ test "the same file with its herd together is read, and gets to the far well" {
   var resumed = json.decode_saved<Saved>(file_with_herd(camels)).expedition
   for _ in 0..102 { resumed.pass_hour() }
   expect resumed.crossing.gap.start >= 127
+}
+
+test "a file whose log doesn't match the road is refused" {
+  log: List<Int> = each(
+    [],
+    [3, 7, 23, 89],
+    [2, 3, 23, 89],
+    [2, 3, 7, 23],
+    [2, 3, 7, 31, 89],          // The gap after 31 only equals the record.
+    [2, 3, 7, 23, 89, 113],     // It hasn't been crossed yet.
+    [2, 3, 7, 23, 89, 31_397],  // The gap after 113 would never be logged.
+  )
+  expect json.decode_saved<Saved>(file_with_herd([nearly_over], log)) fails json.Error { .. }
 }
 
 const first_release_file: [u8] = embed "golden/first_release.json"

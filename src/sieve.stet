@@ -1,0 +1,101 @@
+// Goes over the road that's behind the expedition, to check a saved log against it. That can be
+// millions of miles, which is too many to test one at a time.
+import ./road { Gap, is_prime }
+
+const block_size = 65_536
+
+// Whether no gap is wider than `record`, from there up to the start of `later`.
+pub fn stands_until(record: Gap, later: Gap) -> Bool {
+  claim never panics
+  claim terminates
+  claim result == road.is_never_dry_for(record.width, record.start, later.start)
+
+  var last_well = record.start, done = record.start
+  while done < later.start {
+    invariant record.start <= last_well <= done <= max(later.start, record.start)
+    invariant done - last_well < record.width and is_prime(last_well)
+    invariant every mile in last_well + 1..=done { not is_prime(mile) }
+    invariant road.is_never_dry_for(record.width, record.start, last_well)
+
+    block = wells_after(done, min(later.start - done, block_size))
+    for index, is_well in block {
+      invariant record.start <= last_well <= done + index
+      invariant done + index - last_well < record.width and is_prime(last_well)
+      invariant every mile in last_well + 1..=done + index { not is_prime(mile) }
+      invariant road.is_never_dry_for(record.width, record.start, last_well)
+
+      mile = done + 1 + index
+      if is_well { last_well = mile }
+      if mile - last_well >= record.width { return false }
+    }
+
+    done += block.size
+  }
+
+  true
+}
+
+// Whether each of the `count` miles after `start` has a well.
+fn wells_after(start: Size, count: Size) -> List<Bool> {
+  require start >= 1 and count <= block_size
+  claim result.size == count
+  claim every index, is_well in result { is_well == is_prime(start + 1 + index) }
+
+  var is_well = List.filled(count, true), divisor = 2
+  while divisor <= (start + count) / divisor {
+    invariant 2 <= divisor <= start + count + 1 and is_well.size == count
+    invariant every index in 0..count {
+      is_well[index] == has_no_divisor_below(divisor, start + 1 + index)
+    }
+
+    decreases start + count + 1 - divisor
+
+    cross_out_multiples(edit is_well, start, divisor)
+    divisor += 1
+  }
+
+  prove every index in 0..count { is_well[index] == is_prime(start + 1 + index) } by {
+    small_divisors_decide(start + 1 + index, divisor)
+  }
+
+  is_well
+}
+
+fn cross_out_multiples(edit is_well: [Bool], start: Size, divisor: Size) {
+  require divisor >= 2
+  claim every index in 0..is_well.size {
+    is_well[index] == ((old is_well)[index] and not divides(divisor, start + 1 + index))
+  }
+
+  var multiple = max(start / divisor + 1, 2) * divisor
+  while multiple <= start + is_well.size {
+    invariant multiple > start and divides(divisor, multiple)
+    invariant every index in 0..is_well.size {
+      is_well[index]
+        == ((old is_well)[index]
+          and not (start + 1 + index < multiple and divides(divisor, start + 1 + index)))
+    }
+
+    prove every between in multiple + 1..multiple + divisor { between % divisor != 0 }
+    is_well[multiple - start - 1] = false
+    multiple += divisor
+  }
+}
+
+spec fn divides(divisor: Int, mile: Int) -> Bool { 2 <= divisor < mile and mile % divisor == 0 }
+
+spec fn has_no_divisor_below(limit: Int, mile: Int) -> Bool {
+  every divisor in 2..limit { not divides(divisor, mile) }
+}
+
+proof fn small_divisors_decide(mile: Int, limit: Int) {
+  require mile >= 2 and limit >= 2 and limit * limit > mile
+  claim has_no_divisor_below(limit, mile) == is_prime(mile)
+
+  if has_no_divisor_below(limit, mile) {
+    prove every large in limit..mile { mile % large != 0 } by {
+      road.has_small_partner(mile, large, limit)
+      prove mile % large != 0 or not divides(mile / large, mile)
+    }
+  }
+}
