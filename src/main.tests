@@ -36,9 +36,11 @@ fn quit(game: HostProcess) {
   expect game.wait_for_exit(1s) == 0
 }
 
-fn saved_expedition() -> Expedition {
-  json.decode_saved<Saved>(read_file(save_file) else panic("nothing was saved")).expedition
+fn saved_game() -> Saved {
+  json.decode_saved<Saved>(read_file(save_file) else panic("nothing was saved"))
 }
+
+fn saved_expedition() -> Expedition { saved_game().expedition }
 
 test "the expedition carries on while the program is closed" with scenarios {
   scenarios.run(main, autostart: false, () => {
@@ -49,6 +51,50 @@ test "the expedition carries on while the program is closed" with scenarios {
     press(game, "", "While you were away")
     quit(game)
     expect 2400 <= saved_expedition().hour <= 2410 and saved_expedition().plan.depots == [2]
+  })
+}
+
+test "a closed expedition catches up with one that stayed open" with scenarios {
+  scenarios.run(main, autostart: false, () => {
+    quit(start_with_route())
+    write_file("twin/expedition.json", read_file(save_file) else panic("nothing was saved"))
+    twin = start_command("twin", has_terminal: true)
+    _ = tasks.sleep(32s)
+
+    game = start_command("trek", has_terminal: true)
+    press(game, "", "While you were away")
+
+    // The two draw their frames at different times, so stop them in the middle of an hour.
+    _ = tasks.sleep(saved_game().played_to + 33s + 125ms - Clock.now())
+    twin.type_text("q")
+    quit(game)
+    expect twin.wait_for_exit(1s) == 0
+    expect read_file(save_file) == read_file("twin/expedition.json")
+    expect saved_expedition().crossing.gap.start == 113
+  })
+}
+
+test "a crash, a power cut or a bad disk leaves the old save or the new one" with scenarios {
+  scenarios.run(main, autostart: false, () => {
+    quit(start_with_route())
+    game = start_command("trek", has_terminal: true)
+    press(game, up, "1 of 3 camels spare")
+    exit_code = simulate(() => {
+      game.type_text("q")
+      game.wait_for_exit(20m)
+    })
+
+    scenarios.power_loss()
+    on_route = saved_expedition().plan.camels_on(2)
+    expect on_route == 2 or (on_route == 1 and exit_code != 0)
+  })
+}
+
+test "closing the terminal saves the last order" with scenarios {
+  scenarios.run(main, autostart: false, () => {
+    game = start_with_route()
+    game.signal(:hup)
+    expect game.wait_for_exit(1s) == 129 and saved_expedition().plan.depots == [2]
   })
 }
 

@@ -71,3 +71,6 @@ for start, end in zip(wells, wells[1:]):
         records.append(start)
         widest = end - start
 assert [record["gap"] for record in expedition["log"]] == records, expedition["log"]
+
+# Reading the file checks that log against two million miles of road.
+assert play(until=b"Primes")["expedition"]["log"] == expedition["log"]

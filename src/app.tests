@@ -1,0 +1,80 @@
+import json
+
+const start = Moment.from_ms(1_800_000_000_000)
+
+// Two games that get the same orders at the same times. One of them is never closed.
+type Twins { open: App, reopened: App, now: Moment = start }
+
+fn Twins.new() -> Twins {
+  app = App.resume(Saved { played_to: start, expedition: Expedition.new() }, start)
+  Twins { open: app, reopened: app }
+}
+
+// The open game plays on. Its frames aren't a whole number of hours, or even of milliseconds.
+fn Twins.close_one_for(edit self, absence: Duration) {
+  file = json.encode(@reopened.to_saved())
+  end = @now + absence
+  while @now < end {
+    @now = min(@now + 1_234_567us, end)
+    @open.tick(@now)
+  }
+
+  @reopened = App.resume(json.decode_saved<Saved>(file), @now)
+}
+
+fn Twins.play_frame(edit self, length: Duration) {
+  @now += length
+  @open.tick(@now)
+  @reopened.tick(@now)
+}
+
+fn Twins.catch_up_and_compare(edit self) {
+  while @reopened.timekeeper.hours_due() > 0 { @play_frame(50ms) }
+  expect @reopened.to_saved() == @open.to_saved()
+  expect @open.expedition.hour == (@now - start) / 250ms
+}
+
+type Near = Int where 1 <= it <= 12
+type Step = play(millis: u8) | close(seconds: u8, micros: u16) | camel | saddles | assign(Near)
+
+test "a game that's closed and caught up is the same as one that stayed open" (steps: List<Step>) {
+  var twins = Twins.new()
+  for step in steps {
+    var order: Order? = none
+    match step {
+      :play(millis) => twins.play_frame(1ms * millis)
+      :close(seconds, micros) => twins.close_one_for(1s * seconds + 1us * micros)
+      :camel => order = :buy_camel
+      :saddles => order = :buy_saddles
+      :assign(mile) => order = :assign_camel(mile)
+    }
+
+    if order is some(given) {
+      twins.open.give(given)
+      twins.reopened.give(given)
+    }
+
+    twins.catch_up_and_compare()
+  }
+}
+
+test "closing it again in the middle of catching up loses nothing" {
+  var twins = Twins.new()
+  twins.close_one_for(8h)
+  twins.play_frame(50ms)
+  expect twins.reopened.timekeeper.hours_due() > hours_per_frame
+  twins.close_one_for(1m)
+  twins.catch_up_and_compare()
+}
+
+test "a pause, a fast pace or the help doesn't change what the time away is worth" {
+  var app = App.begin(start)
+  app.dialog = each(none, some(Dialog.help))
+  app.timekeeper.is_paused = each(false, true)
+  app.timekeeper.pace = each(:ordinary, :flat_out)
+  app.tick(start + 1s)
+
+  var reopened = App.resume(app.to_saved(), start + 4s)
+  reopened.tick(start + 4s)
+  expect reopened.expedition.hour == app.expedition.hour + 12
+}
