@@ -4,7 +4,7 @@ import ./lookout { Lookout }
 import ./plan { Offset }
 import ./road { Gap }
 import ./saved { Saved }
-import ./timekeeper { Timekeeper }
+import ./timekeeper { Timekeeper, hour_length }
 
 // A long absence is played this many hours at a time, so that keys still work.
 const hours_per_frame = 50_000
@@ -31,6 +31,11 @@ pub fn App.begin(now: Moment) -> App {
 }
 
 pub fn App.resume(saved: Saved, now: Moment) -> App {
+  // All of the time since the save is still to be played, unless the clock has been set back.
+  claim result.expedition == saved.expedition
+  claim result.timekeeper.played_to() == min(saved.played_to, now)
+  claim result.timekeeper.hours_due() == max(now - saved.played_to, 0s) / hour_length
+
   expedition = saved.expedition
   var timekeeper = Timekeeper.new(saved.played_to)
   timekeeper.read_clock(now)
@@ -43,10 +48,20 @@ pub fn App.resume(saved: Saved, now: Moment) -> App {
 }
 
 pub fn App.to_saved(self) -> Saved {
+  claim result.expedition == @expedition and result.played_to == @timekeeper.played_to()
+
   Saved { played_to: @timekeeper.played_to(), expedition: @expedition }
 }
 
 pub fn App.tick(edit self, now: Moment) {
+  // An hour is played for each hour's worth of time that's marked as played, so none is lost or
+  // played twice. It stops short of the present only when a frame's limit has been reached.
+  spec is_running = (old @timekeeper).runs_in_real_time_to(now) and old @dialog is not some(:help)
+  claim if is_running { @time_at_hour_zero() == (old self).time_at_hour_zero() }
+  claim if is_running and @expedition.hour != (old @expedition).hour + hours_per_frame {
+    0s <= now - @timekeeper.played_to() < hour_length
+  }
+
   well = @expedition.crossing.gap.start
   if @dialog is some(:help) { @timekeeper.skip_to(now) } else { @timekeeper.read_clock(now) }
   for _ in 0..@timekeeper.take_hours(hours_per_frame) { @expedition.pass_hour() }
@@ -62,6 +77,11 @@ pub fn App.tick(edit self, now: Moment) {
     records = (@expedition.log.size - visit.records).with_noun("record gap")
     @notice = "While you were away: {miles} gained, {records} crossed."
   }
+}
+
+// When the expedition would have begun if it had always run at the ordinary pace, in microseconds.
+spec fn App.time_at_hour_zero(self) -> Int {
+  @timekeeper.played_to().micros() - @expedition.hour * hour_length.micros()
 }
 
 // The gap on which the plan is tried. Until the next record is in sight, that's the last one.

@@ -11,6 +11,12 @@ pub data Saved {
 
 pub Saved is Json { is_saved = true }
 
+// Whatever is saved passes the reader's tests, and reads back as it was.
+pub proof fn reads_back(saved: Saved) {
+  claim not (json.decode_saved<Saved>(json.encode(saved)) fails json.Error { .. })
+  claim if json.decode_saved<Saved>(json.encode(saved)) returns found { found == saved }
+}
+
 pub const file_name = "expedition.json"
 
 // Returns none if there's no expedition in this folder yet.

@@ -1,7 +1,7 @@
 // Turns the time on the computer's clock into hours on the road.
 
 // How long an hour on the road takes at the ordinary pace.
-const hour_length = 250ms
+pub const hour_length = 250ms
 
 // If the clock has moved on by more than this between two readings, the program wasn't running.
 const longest_frame = 5s
@@ -19,8 +19,15 @@ pub type Timekeeper {
   last_reading: Moment,
   unplayed: Duration = 0s,  // at the ordinary pace
 }
+  claim @unplayed >= 0s
 
 pub fn Timekeeper.new(start: Moment) -> Timekeeper { Timekeeper { last_reading: start } }
+
+// Whether reading the clock at `now` counts the time since the last reading just as it passed.
+// Dates before 1970 are left out, since arithmetic on the very earliest ones is clamped.
+pub spec fn Timekeeper.runs_in_real_time_to(self, now: Moment) -> Bool {
+  not @is_paused and @pace == :ordinary and Moment.epoch() <= @played_to() and @last_reading <= now
+}
 
 pub fn Timekeeper.speed_up(edit self) { @pace = Pace.all.get(Int(@pace) + 1) else @pace }
 pub fn Timekeeper.slow_down(edit self) { @pace = Pace.all.get(Int(@pace) - 1) else @pace }
