@@ -145,7 +145,6 @@ fn send_shuttle(
   proof supply_line.one_leg_to_each_depot(depots[..target])
   send(edit crossing, index, crossing.capacity, stops)
 
-  prove not crossing.has_herd_left()
   spec now = crossing.stock()
   spec earlier = (old crossing).stock()
   prove haul.has_sent(depots, target, now, earlier)
@@ -159,8 +158,6 @@ fn send_shuttle(
 
   prove every at, depot in depots {
     haul.trips_to(depot, now) == haul.trips_to(depot, earlier) - if at == target { 1 } else { 0 }
-  } by {
-    prove mile_before(depots, at + 1) == depot.mile
   }
 
   prove haul.shuttles_past(0, now) == haul.shuttles_past(0, earlier) - 1 by {

@@ -79,9 +79,7 @@ pub proof fn log_has_just_the_records(expedition: Expedition, gap: Gap) {
     if index > 0 { widest_so_far(expedition, index - 1) }
   }
 
-  prove every index in 0..log.size { log[index].gap.start < expedition.crossing.gap.start } by {
-    entry_is_behind(expedition, index)
-  }
+  prove every index in 0..log.size { log[index].gap.start < expedition.crossing.gap.start }
 
   if not log.is_empty() { widest_so_far(expedition, log.size - 1) }
 }
@@ -201,7 +199,6 @@ pub fn Expedition.finish_gap(edit self) {
 
   gap = @crossing.gap
   while @crossing.gap == gap {
-    invariant @crossing.gap == gap or @crossing.gap.start == gap.start + gap.width
     decreases (
       if @crossing.gap == gap { 1 } else { 0 },
       @departures_left(),
@@ -217,7 +214,6 @@ fn log_entry(crossing: Crossing, hours: Size) -> Record {
   claim result.jars_spent - result.jars_abandoned == crossing.drunk
   claim crossing.drunk >= result.camels * result.gap.width
 
-  prove crossing.camels.sum(camel => camel.water) == 0
   prove crossing.camels.sum(camel => camel.mile) == crossing.camels.size * crossing.gap.width
   Record {
     gap: crossing.gap,

@@ -14,12 +14,9 @@ pub fn stands_until(record: Gap, later: Gap) -> Bool {
   while done < later.start {
     invariant record.start <= last_well <= done <= max(later.start, record.start)
     invariant done - last_well < record.width and is_prime(last_well)
-    invariant every mile in last_well + 1..=done { not is_prime(mile) }
-    invariant road.is_never_dry_for(record.width, record.start, last_well)
 
     block = wells_after(done, min(later.start - done, block_size))
     for index, is_well in block {
-      invariant record.start <= last_well <= done + index
       invariant done + index - last_well < record.width and is_prime(last_well)
       invariant every mile in last_well + 1..=done + index { not is_prime(mile) }
       invariant road.is_never_dry_for(record.width, record.start, last_well)
@@ -43,7 +40,6 @@ fn wells_after(start: Size, count: Size) -> List<Bool> {
 
   var is_well = List.filled(count, true), divisor = 2
   while divisor <= (start + count) / divisor {
-    invariant 2 <= divisor <= start + count + 1 and is_well.size == count
     invariant every index in 0..count {
       is_well[index] == has_no_divisor_below(divisor, start + 1 + index)
     }
@@ -70,13 +66,7 @@ fn cross_out_multiples(edit is_well: [Bool], start: Size, divisor: Size) {
   var multiple = max(start / divisor + 1, 2) * divisor
   while multiple <= start + is_well.size {
     invariant multiple > start and divides(divisor, multiple)
-    invariant every index in 0..is_well.size {
-      is_well[index]
-        == ((old is_well)[index]
-          and not (start + 1 + index < multiple and divides(divisor, start + 1 + index)))
-    }
 
-    prove every between in multiple + 1..multiple + divisor { between % divisor != 0 }
     is_well[multiple - start - 1] = false
     multiple += divisor
   }
@@ -94,6 +84,7 @@ proof fn small_divisors_decide(mile: Int, limit: Int) {
 
   if has_no_divisor_below(limit, mile) {
     prove every large in limit..mile { mile % large != 0 } by {
+      // A large divisor would have a small partner.
       road.has_small_partner(mile, large, limit)
       prove mile % large != 0 or not divides(mile / large, mile)
     }

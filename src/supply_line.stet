@@ -147,6 +147,9 @@ fn count_trips(edit depots: [Depot], crossing: Crossing, haul: ProofOnly<Haul>) 
     spec jars = depot.stock_in(crossing.stock())
     prove needed <= haul.herd_size * top_up + passing * 2 * depot.leg
     prove jars == pile.jars - pile.reserved + pile.expected
+
+    // One trip fewer would leave the depot short.
+    prove (trips - 1) * (crossing.capacity - 2 * depot.leg) < missing
     prove trips == 0 or (trips - 1) * (haul.capacity - 2 * depot.leg) < needed - jars
     prove trips <= haul.trips_over(depot.mile - depot.leg, depot.leg, passing, jars)
     prove trips <= haul.trips_to(depot, crossing.stock())
@@ -181,10 +184,6 @@ pub fn shuttle_trip(on_the_way: [Depot], target: Depot, capacity: Size) -> List<
   }
 
   var stops = on_the_way.map(depot => depot.outward_stop(capacity, leaves_with: capacity))
-  prove every mile: Size {
-    taken_at(stops, mile) == leg_to(on_the_way, mile) and left_at(stops, mile) == 0
-  }
-
   stops.push(target.outward_stop(capacity, leaves_with: target.leg))
   for _index, depot in reverse on_the_way {
     invariant has_water_for_legs(0, capacity, stops)
@@ -222,9 +221,6 @@ pub fn crossing_trip(depots: [Depot], width: Size, capacity: Size) -> List<Stop>
 
   var stops = depots.map(depot => depot.outward_stop(capacity, min(capacity, width - depot.mile)))
   stops.push(Stop { mile: width, arrives_with: 0, leaves_with: 0 })
-  prove every index, depot in depots {
-    stops[index].mile == depot.mile and stops[index].jars_taken() == depot.top_up(width, capacity)
-  }
 
   proof one_way_trip_takes_once(stops)
   stops

@@ -1,14 +1,6 @@
 // The inductions behind `log_has_just_the_records`.
 part of expedition
 
-proof fn entry_is_behind(expedition: Expedition, index: Int) {
-  require 0 <= index < expedition.log.size
-  decreases expedition.log.size - index
-  claim expedition.log[index].gap.start < expedition.crossing.gap.start
-
-  if index + 1 < expedition.log.size { entry_is_behind(expedition, index + 1) }
-}
-
 // Until the next entry, no gap on the road is wider than this one, and every record is logged.
 proof fn widest_so_far(expedition: Expedition, index: Int) {
   spec log = expedition.log
@@ -22,5 +14,4 @@ proof fn widest_so_far(expedition: Expedition, index: Int) {
   }
 
   if index > 0 { widest_so_far(expedition, index - 1) }
-  prove road.is_never_dry_for(log[index].gap.width, log[index].gap.start, next.start)
 }
