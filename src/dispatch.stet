@@ -144,26 +144,13 @@ fn send_shuttle(
   stops = supply_line.shuttle_trip(depots[..target], depots[target], crossing.capacity)
   proof supply_line.one_leg_to_each_depot(depots[..target])
   send(edit crossing, index, crossing.capacity, stops)
-
-  spec now = crossing.stock()
-  spec earlier = (old crossing).stock()
-  prove haul.has_sent(depots, target, now, earlier)
-  prove every first in 0..=depots.size {
-    haul.shuttles_past(mile_before(depots, first), now)
-      == haul.shuttles_past(mile_before(depots, first), earlier)
-        - if first <= target { 1 } else { 0 }
-  } by {
-    progress.one_shuttle_fewer(haul, depots, target, now, earlier, first)
-  }
-
-  prove every at, depot in depots {
-    haul.trips_to(depot, now) == haul.trips_to(depot, earlier) - if at == target { 1 } else { 0 }
-  }
-
-  prove haul.shuttles_past(0, now) == haul.shuttles_past(0, earlier) - 1 by {
-    prove mile_before(depots, 0) == 0
-  }
-
+  proof progress.shuttle_makes_progress(
+    haul,
+    depots,
+    target,
+    crossing.stock(),
+    (old crossing).stock(),
+  )
   depots[target].trips -= 1
 }
 
@@ -200,9 +187,10 @@ fn send_herd_across(edit crossing: Crossing, depots: [Depot]) {
 }
 
 fn send(edit crossing: Crossing, index: Size, water: Size, take stops: List<Stop>) {
-  // Every trip that's proposed is safe, so this never ends the program.
   proved require index < crossing.camels.size and crossing.camels[index].is_waiting()
   proved require crossing.is_safe(0, water, stops)
+
+  // Every trip that's proposed is safe, so the panic is never reached.
   claim Crossing.send never returned false
   claim is_booked(crossing.piles, old crossing.piles, old stops)
   claim has_only_departures(crossing, old crossing) and crossing.camels[index].stops == old stops

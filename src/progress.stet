@@ -92,9 +92,35 @@ pub spec fn Haul.has_sent(self, depots: [Depot], target: Int, now: [Int], earlie
   }
 }
 
-// Sending a shuttle that's needed leaves one fewer to pass each mile before its depot, from the
-// `first` depot on. The jars that it takes on its way were allowed for, so they call for no more.
-pub proof fn one_shuttle_fewer(
+// Sending a shuttle that's needed leaves its depot with one trip fewer to go. The jars that it
+// takes on its way were allowed for, so no other depot needs more.
+pub proof fn shuttle_makes_progress(
+  haul: Haul,
+  depots: [Depot],
+  target: Int,
+  now: [Int],
+  earlier: [Int],
+) {
+  require 0 <= target < depots.size and haul.has_sites(depots)
+  require haul.trips_to(depots[target], earlier) > 0 and haul.has_sent(depots, target, now, earlier)
+  claim haul.shuttles_past(0, now) == haul.shuttles_past(0, earlier) - 1
+  claim every at, depot in depots {
+    haul.trips_to(depot, now) == haul.trips_to(depot, earlier) - if at == target { 1 } else { 0 }
+  }
+
+  prove every first in 0..=depots.size {
+    haul.shuttles_past(mile_before(depots, first), now)
+      == haul.shuttles_past(mile_before(depots, first), earlier)
+        - if first <= target { 1 } else { 0 }
+  } by {
+    one_shuttle_fewer(haul, depots, target, now, earlier, first)
+  }
+
+  prove mile_before(depots, 0) == 0
+}
+
+// The induction for that, which works back from the far well to the `first` depot.
+proof fn one_shuttle_fewer(
   haul: Haul,
   depots: [Depot],
   target: Int,

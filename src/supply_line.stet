@@ -2,6 +2,8 @@
 //
 // A shuttle leaves the well full, tops up at each depot that it passes, and turns back at its own.
 // It keeps just enough to get back to the one before, and lives off the depots on its way home.
+part proofs/depots
+
 import ./camel { Stop, has_water_for_legs, is_provisioned }
 import ./crossing { Crossing, left_at, taken_at }
 import ./plan { Offset }
@@ -16,54 +18,6 @@ pub data Depot {
   leg: Size,        // the miles from the depot before it, or from the well
   trips: Size = 0,  // the shuttles that have yet to set out for it
 }
-
-// Whether these depots lead from the near well to within one load of the far one, and no farther.
-pub spec fn spans(depots: [Depot], width: Int, capacity: Int) -> Bool {
-  is_chain(depots, capacity)
-    and width - mile_before(depots, depots.size) <= capacity
-    and every depot in depots { width - (depot.mile - depot.leg) > capacity }
-}
-
-// Whether a shuttle can walk to each depot from the one before, and back, with a jar to spare.
-spec fn is_chain(depots: [Depot], capacity: Int) -> Bool {
-  every index, depot in depots {
-    depot.mile - depot.leg == mile_before(depots, index)
-      and 0 < 2 * depot.leg < capacity
-      and every nearer in 0..index { depots[nearer].mile < depot.mile }
-  }
-}
-
-pub spec fn mile_before(depots: [Depot], index: Int) -> Int {
-  if 0 < index <= depots.size { depots[index - 1].mile } else { 0 }
-}
-
-// Whether each depot that needs no more trips will have the jars for a shuttle that has to pass it.
-pub spec fn allows_for_shuttles(depots: [Depot], crossing: Crossing) -> Bool {
-  every far in 0..depots.size {
-    every near in 0..far {
-      if depots[far].trips > 0 and depots[near].trips == 0 {
-        depots[near].stock_in(crossing.stock()) >= 2 * depots[near].leg
-      }
-    }
-  }
-}
-
-// Whether each depot that needs no more trips will have the jars for the herd to pass it.
-pub spec fn allows_for_herd(depots: [Depot], crossing: Crossing) -> Bool {
-  every depot in depots { depot.trips > 0 or depot.can_water_herd(crossing) }
-}
-
-spec fn Depot.can_water_herd(self, crossing: Crossing) -> Bool {
-  yet_to_cross = crossing.camels.count(camel => camel.destination() == 0)
-  @stock_in(crossing.stock()) >= yet_to_cross * @top_up(crossing.gap.width, crossing.capacity)
-}
-
-// The jars that a camel takes from this depot on its way to the far well.
-pub spec fn Depot.top_up(self, width: Int, capacity: Int) -> Int {
-  min(@leg, width - @mile + @leg - capacity)
-}
-
-pub spec fn Depot.stock_in(self, stock: [Int]) -> Int { stock.get(@mile) else 0 }
 
 // Returns the depots that are needed, and the trips that each still needs. These are the `planned`
 // ones, as far as the first from which a full load reaches the far well. Wherever the next of those
@@ -97,13 +51,6 @@ pub fn survey(crossing: Crossing, planned: [Offset], stride: Offset) -> List<Dep
 
   count_trips(edit depots, crossing, proof_only(haul))
   depots
-}
-
-// Whether the two lists differ only in their trips.
-pub spec fn has_same_sites(depots: [Depot], others: [Depot]) -> Bool {
-  depots.size == others.size and every index, depot in depots {
-    depot.mile == others[index].mile and depot.leg == others[index].leg
-  }
 }
 
 // Works back from the far end, since the shuttles to each depot drink from all of those before it.
@@ -158,14 +105,6 @@ fn count_trips(edit depots: [Depot], crossing: Crossing, haul: ProofOnly<Haul>) 
   }
 }
 
-// Whether the depot at `target` needs a shuttle, and the jars for its way are in the sand.
-pub spec fn can_stock(crossing: Crossing, depots: [Depot], target: Int) -> Bool {
-  0 <= target < depots.size and depots[target].trips > 0 and every near in 0..target {
-    crossing.piles.get(depots[near].mile) is some(pile)
-      and pile.jars - pile.reserved >= 2 * depots[near].leg
-  }
-}
-
 // Whether this depot has the jars for one more shuttle to pass it, out and back.
 pub fn Depot.can_water_shuttle(self, crossing: Crossing) -> Bool {
   pile = crossing.piles[@mile]
@@ -185,14 +124,14 @@ pub fn shuttle_trip(on_the_way: [Depot], target: Depot, capacity: Size) -> List<
 
   var stops = on_the_way.map(depot => depot.outward_stop(capacity, leaves_with: capacity))
   stops.push(target.outward_stop(capacity, leaves_with: target.leg))
-  for _index, depot in reverse on_the_way {
+  for index, depot in reverse on_the_way {
     invariant has_water_for_legs(0, capacity, stops)
     invariant stops[stops.size - 1].mile - stops[stops.size - 1].leaves_with
-      == mile_before(on_the_way, _index)
+      == mile_before(on_the_way, index)
     invariant stops[stops.size - 1].leaves_with > 0
     invariant every stop in stops { stop.mile <= target.mile and stop.leaves_with <= capacity }
     invariant every mile: Size {
-      taken_at(stops, mile) == leg_to(on_the_way, mile) + leg_to(on_the_way[_index..], mile)
+      taken_at(stops, mile) == leg_to(on_the_way, mile) + leg_to(on_the_way[index..], mile)
     }
 
     invariant every mile: Size {
@@ -221,42 +160,10 @@ pub fn crossing_trip(depots: [Depot], width: Size, capacity: Size) -> List<Stop>
 
   var stops = depots.map(depot => depot.outward_stop(capacity, min(capacity, width - depot.mile)))
   stops.push(Stop { mile: width, arrives_with: 0, leaves_with: 0 })
-
   proof one_way_trip_takes_once(stops)
   stops
 }
 
 fn Depot.outward_stop(self, capacity: Size, leaves_with: Size) -> Stop {
   Stop { mile: @mile, arrives_with: capacity - @leg, leaves_with }
-}
-
-// The leg that ends at this mile, or 0 if there's no depot there.
-pub spec fn leg_to(depots: [Depot], mile: Int) -> Int {
-  depots.sum(depot => if depot.mile == mile { depot.leg } else { 0 })
-}
-
-pub proof fn one_leg_to_each_depot(depots: [Depot]) {
-  require every far in 0..depots.size {
-    every near in 0..far { depots[near].mile < depots[far].mile }
-  }
-
-  claim every depot in depots { leg_to(depots, depot.mile) == depot.leg }
-  claim every mile: Size {
-    leg_to(depots, mile) == 0 or depots.any(depot => depot.mile == mile)
-  }
-
-  if not depots.is_empty() { one_leg_to_each_depot(depots[..depots.size - 1]) }
-}
-
-proof fn one_way_trip_takes_once(stops: [Stop]) {
-  require every far in 0..stops.size {
-    every near in 0..far { stops[near].mile < stops[far].mile }
-  }
-
-  claim every stop in stops { taken_at(stops, stop.mile) == stop.jars_taken() }
-  claim every mile: Size {
-    taken_at(stops, mile) == 0 or stops.any(stop => stop.mile == mile)
-  }
-
-  if not stops.is_empty() { one_way_trip_takes_once(stops[..stops.size - 1]) }
 }
