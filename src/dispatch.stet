@@ -44,6 +44,8 @@ pub spec fn has_only_departures(now: Crossing, earlier: Crossing) -> Bool {
 // Sends out each camel that's waiting at the near well and has something to do.
 pub fn send_camels(edit crossing: Crossing, plan: Plan, edit guide: Guide) {
   require plan.routes.size >= crossing.camels.size
+  proved require guide.stride * 2 < crossing.capacity
+  proved require if guide.leading is some(led) { led < crossing.camels.size }
   proved require crossing.is_herd_together()
   proved require crossing.has_herd_left() or plan.routes.size == crossing.camels.size
   claim has_only_departures(crossing, old crossing) and guide.stride == old guide.stride
@@ -113,6 +115,7 @@ pub fn send_camels(edit crossing: Crossing, plan: Plan, edit guide: Guide) {
 
 // Whether this depot needs more jars, and those before it can water a shuttle.
 fn is_worth_a_trip(crossing: Crossing, depots: [Depot], target: Size) -> Bool {
+  proved require target < depots.size and spans(depots, crossing.gap.width, crossing.capacity)
   claim result == can_stock(crossing, depots, target)
 
   depots[target].trips > 0 and depots[..target].all(depot => depot.can_water_shuttle(crossing))
@@ -120,6 +123,8 @@ fn is_worth_a_trip(crossing: Crossing, depots: [Depot], target: Size) -> Bool {
 
 // A spare camel if one is waiting, or else one whose route has nothing for it to do.
 fn camel_for_guide(crossing: Crossing, plan: Plan) -> Size? {
+  proved require plan.routes.size >= crossing.camels.size
+
   for index, camel in crossing.camels {
     if camel.is_waiting() and plan.routes[index] is none { return index }
   }

@@ -107,6 +107,8 @@ fn count_trips(edit depots: [Depot], crossing: Crossing, haul: ProofOnly<Haul>) 
 
 // Whether this depot has the jars for one more shuttle to pass it, out and back.
 pub fn Depot.can_water_shuttle(self, crossing: Crossing) -> Bool {
+  proved require @mile < crossing.piles.size
+
   pile = crossing.piles[@mile]
   pile.jars - pile.reserved >= 2 * @leg
 }
@@ -165,5 +167,7 @@ pub fn crossing_trip(depots: [Depot], width: Size, capacity: Size) -> List<Stop>
 }
 
 fn Depot.outward_stop(self, capacity: Size, leaves_with: Size) -> Stop {
+  proved require @leg <= capacity
+
   Stop { mile: @mile, arrives_with: capacity - @leg, leaves_with }
 }

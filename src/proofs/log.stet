@@ -1,4 +1,4 @@
-// The inductions behind `log_has_just_the_records`.
+// The induction behind `log_has_just_the_records`.
 part of expedition
 
 // Until the next entry, no gap on the road is wider than this one, and every record is logged.
