@@ -56,9 +56,9 @@ test "the expedition carries on while the program is closed" with scenarios {
 
 test "a closed expedition catches up with one that stayed open" with scenarios {
   scenarios.run(main, autostart: false, () => {
-    quit(start_with_route())
-    write_file("twin/expedition.json", read_file(save_file) else panic("nothing was saved"))
-    twin = start_command("twin", has_terminal: true)
+    twin = start_with_route("twin")
+    _ = tasks.sleep(save_interval + 100ms)
+    write_file(save_file, read_file("twin/expedition.json") else panic("nothing was saved"))
     _ = tasks.sleep(32s)
 
     game = start_command("trek", has_terminal: true)
