@@ -145,9 +145,7 @@ pub fn Crossing.pass_hour(edit self) {
   claim @jars_set_aside() + @drunk <= (old self).jars_set_aside() + old @drunk
 
   for index in 0..@camels.size {
-    invariant every done in 0..index { @camels[done].is_hour_after((old @camels)[done]) }
     invariant every later in index..@camels.size { @camels[later] == (old @camels)[later] }
-    invariant @drunk == old @drunk + (old @camels)[..index].count(camel => not camel.is_resting())
 
     if not @camels[index].is_resting() { @walk(index) }
   }

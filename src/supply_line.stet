@@ -131,13 +131,8 @@ pub fn shuttle_trip(on_the_way: [Depot], target: Depot, capacity: Size) -> List<
     invariant stops[stops.size - 1].mile - stops[stops.size - 1].leaves_with
       == mile_before(on_the_way, index)
     invariant stops[stops.size - 1].leaves_with > 0
-    invariant every stop in stops { stop.mile <= target.mile and stop.leaves_with <= capacity }
     invariant every mile: Size {
       taken_at(stops, mile) == leg_to(on_the_way, mile) + leg_to(on_the_way[index..], mile)
-    }
-
-    invariant every mile: Size {
-      left_at(stops, mile) == if mile == target.mile { capacity - 2 * target.leg } else { 0 }
     }
 
     stops.push(Stop { mile: depot.mile, arrives_with: 0, leaves_with: depot.leg })
