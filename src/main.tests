@@ -1,4 +1,5 @@
 // These tests run the real main on a simulated machine, where waiting takes no time.
+import io
 import json
 import tasks
 import extra/tui
@@ -130,6 +131,22 @@ test "a second copy is kept out of an expedition that's open" with scenarios {
     expect second.wait_for_exit(1s) == 1 and screen(second).contains("open somewhere else")
     quit(first)
     expect saved_expedition().plan.depots == [2]
+  })
+}
+
+test "a game whose folder is moved doesn't save over the one that takes its place" with scenarios {
+  scenarios.run(main, autostart: false, () => {
+    first = start_with_route()
+    io.rename("trek", "old_trek")
+
+    second = start_with_route()
+    press(second, up, "1 of 3 camels spare")
+    quit(second)
+    newer = read_file(save_file)
+    quit(first)
+    expect read_file(save_file) == newer
+    moved = read_file("old_trek/expedition.json") else panic("the first game wasn't saved")
+    expect json.decode_saved<Saved>(moved).expedition.plan.camels_on(2) == 1
   })
 }
 
