@@ -51,6 +51,11 @@ fn autosave(folder: Path, edit app: App) {
 }
 
 fn play(folder: Path) -> ui.Ending {
+  // The path is followed just once, since it may lead to another game's folder later on.
+  claim io.Folder.open_or_create.calls.size <= 1
+  claim never uses files
+    except [io.Folder.open_or_create, io.Folder.lock, io.Folder.read, io.Folder.save]
+
   _lock = lock_folder(folder)
   previous = saved.load(folder) catch e {
     fail Failure { message: "can't read the saved expedition, so it's been left as it is: {e}" }
