@@ -28,3 +28,4 @@
 - A faster pace drops back to ordinary at a record gap that needs depots. The clock stops while the help is open.
 - While the program is closed, time passes at the ordinary pace, even if it was paused. Catching up takes about half a second for each day away, and Esc gives up the rest. Setting the computer's clock back passes no time.
 - The expedition is saved every 2 seconds and at the end, so only a kill or a power cut can lose an order. A file that can't be read, or that breaks a rule, is left alone and the program doesn't start. Only one copy of the program can open a folder.
+- A game keeps to the folder that it opened, even if that's moved or another takes its name. If the folder is removed, the game says that it isn't saved. The folder may be a link, but the file in it may not.

@@ -32,9 +32,8 @@ fn usual_folder() -> Path {
 }
 
 // Two copies in one folder would each save over the other's orders.
-fn lock_folder(folder: Path) -> io.Lock {
-  io.make_folders(folder) catch e { fail Failure { message: "can't make the folder: {e}" } }
-  io.lock("{folder}/", wait: 0s) catch e {
+fn lock_folder(folder: io.Folder) -> io.Lock {
+  folder.lock(wait: 0s) catch e {
     if e.reason is :busy {
       fail Failure { message: "that expedition is open somewhere else" }
     }
@@ -44,17 +43,25 @@ fn lock_folder(folder: Path) -> io.Lock {
 }
 
 // The expedition goes on after a failure, and the save is tried again.
-fn autosave(folder: Path, edit app: App) {
+fn autosave(folder: io.Folder, edit app: App) {
   if ui.every("save", save_interval) {
     app.to_saved().save(folder) catch e { app.notice = "Not saved: {e}" }
   }
 }
 
-fn play(folder: Path) -> ui.Ending {
+fn play(path: Path) -> ui.Ending {
   // The path is followed just once, since it may lead to another game's folder later on.
   claim io.Folder.open_or_create.calls.size <= 1
-  claim never uses files
-    except [io.Folder.open_or_create, io.Folder.lock, io.Folder.read, io.Folder.save]
+  claim never uses files except [
+    io.Folder.open_or_create,
+    io.Folder.lock,
+    io.Folder.read,
+    io.Folder.save,
+  ]
+
+  folder = io.Folder.open_or_create(path) catch e {
+    fail Failure { message: "can't open the folder: {e}" }
+  }
 
   _lock = lock_folder(folder)
   previous = saved.load(folder) catch e {

@@ -20,9 +20,9 @@ pub proof fn reads_back(saved: Saved) {
 pub const file_name = "expedition.json"
 
 // Returns none if there's no expedition in this folder yet.
-pub fn load(folder: Path) -> Saved? {
-  contents = io.read("{folder}/{file_name}") catch io.Error { reason: :missing, .. } { return none }
+pub fn load(folder: io.Folder) -> Saved? {
+  contents = folder.read(file_name) catch io.Error { reason: :missing, .. } { return none }
   json.decode_saved<Saved>(contents)
 }
 
-pub fn Saved.save(self, folder: Path) { io.save("{folder}/{file_name}", json.encode(self)) }
+pub fn Saved.save(self, folder: io.Folder) { folder.save(file_name, json.encode(self)) }
