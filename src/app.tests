@@ -78,3 +78,10 @@ test "a pause, a fast pace or the help doesn't change what the time away is wort
   reopened.tick(start + 4s)
   expect reopened.expedition.hour == app.expedition.hour + 12
 }
+
+test "a slow frame at a fast pace doesn't carry the herd past a record gap" {
+  var app = App.resume(Saved { played_to: start, expedition: Expedition.new() }, start)
+  app.timekeeper.pace = :flat_out
+  app.tick(start + 1s)
+  expect app.expedition.crossing.gap.start == 113 and app.timekeeper.pace == :ordinary
+}
