@@ -1,4 +1,5 @@
 import json
+import ./timekeeper { Pace }
 
 const start = Moment.from_ms(1_800_000_000_000)
 
@@ -84,4 +85,25 @@ test "a slow frame at a fast pace doesn't carry the herd past a record gap" {
   app.timekeeper.pace = :flat_out
   app.tick(start + 1s)
   expect app.expedition.crossing.gap.start == 113 and app.timekeeper.pace == :ordinary
+}
+
+type FrameMillis = Int where 1 <= it <= 6000
+
+test "a fast pace gets the herd to a record gap sooner, and no farther into it" (
+  pace: Pace,
+  seconds_away: u8,
+  frames: List<FrameMillis>,
+) {
+  var now = start + 1s * seconds_away
+  var app = App.resume(Saved { played_to: start, expedition: Expedition.new() }, now)
+  app.timekeeper.pace = pace
+  for millis in frames {
+    now += 1ms * millis
+    app.tick(now)
+
+    // The herd reaches mile 113 at hour 111. From there on, only time that really passed is played.
+    real_hours = (now - start) / 250ms
+    expect real_hours <= app.expedition.hour <= 111 + real_hours
+    expect app.timekeeper.pace == if app.expedition.hour < 111 { pace } else { :ordinary }
+  }
 }
