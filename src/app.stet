@@ -62,15 +62,27 @@ pub fn App.tick(edit self, now: Moment) {
     0s <= now - @timekeeper.played_to() < hour_length
   }
 
-  well = @expedition.crossing.gap.start
   if @dialog is some(:help) { @timekeeper.skip_to(now) } else { @timekeeper.read_clock(now) }
-  for _ in 0..@timekeeper.take_hours(hours_per_frame) { @expedition.pass_hour() }
+  for _ in 0..hours_per_frame {
+    invariant if is_running {
+      @timekeeper.gained == 0s
+        and @timekeeper.runs_in_real_time_to(now)
+        and @time_at_hour_zero() == (old self).time_at_hour_zero()
+    }
+
+    if @timekeeper.take_hours(1) == 0 { break }
+    @expedition.pass_hour()
+
+    // A record gap that needs depots is worth watching, and planning for.
+    has_just_camped = @expedition.camped_at == @expedition.hour
+    if has_just_camped and @expedition.crossing.gap.width > @expedition.width_to_beat() {
+      @timekeeper.drop_to_ordinary()
+    }
+  }
+
   @lookout.look_ahead(@expedition)
 
-  // A record gap that needs depots is worth watching, and planning for.
   gap = @expedition.crossing.gap
-  if gap.start != well and @lookout.next_record(@expedition) == gap { @timekeeper.pace = :ordinary }
-
   if @timekeeper.hours_due() == 0 and @last_visit.take() is some(visit) {
     if gap.start == visit.well { return }
     miles = (gap.start - visit.well).with_noun("mile")

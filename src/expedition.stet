@@ -114,6 +114,9 @@ pub fn Expedition.record_width(self) -> Size { widest_in(@log) }
 
 fn widest_in(log: [Record]) -> Size { log.last()?.gap.width else 0 }
 
+// A gap that's wider than this is a record, and needs depots too.
+pub fn Expedition.width_to_beat(self) -> Size { max(@record_width(), @crossing.capacity) }
+
 pub fn Expedition.is_at_record_gap(self) -> Bool {
   claim result == @log.all(record => record.gap.width < @crossing.gap.width)
 

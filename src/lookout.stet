@@ -24,8 +24,7 @@ pub fn Lookout.look_ahead(edit self, expedition: Expedition) {
 
 // Returns the gap, which may be the current one, or none if it's not in sight yet.
 pub fn Lookout.next_record(self, expedition: Expedition) -> Gap? {
-  width_to_beat = max(expedition.record_width(), expedition.crossing.capacity)
-  if @farthest.width > width_to_beat { @farthest } else { none }
+  if @farthest.width > expedition.width_to_beat() { @farthest } else { none }
 }
 
 test "the lookout sees each record gap that needs depots, until it has been crossed" {

@@ -18,8 +18,11 @@ pub type Timekeeper {
   pub is_paused: Bool = false,
   last_reading: Moment,
   unplayed: Duration = 0s,  // at the ordinary pace
+
+  // What a faster pace added to that at the last reading.
+  pub readonly gained: Duration = 0s,
 }
-  claim @unplayed >= 0s
+  claim @unplayed >= 0s and @gained >= 0s
 
 pub fn Timekeeper.new(start: Moment) -> Timekeeper { Timekeeper { last_reading: start } }
 
@@ -32,15 +35,26 @@ pub spec fn Timekeeper.runs_in_real_time_to(self, now: Moment) -> Bool {
 pub fn Timekeeper.speed_up(edit self) { @pace = Pace.all.get(Int(@pace) + 1) else @pace }
 pub fn Timekeeper.slow_down(edit self) { @pace = Pace.all.get(Int(@pace) - 1) else @pace }
 
+// Drops the pace at once, and gives up whatever it had gained that's still to be played.
+pub fn Timekeeper.drop_to_ordinary(edit self) {
+  @pace = :ordinary
+  @unplayed -= min(@gained, @unplayed)
+  @gained = 0s
+}
+
 // An absence passes at the ordinary pace, and a clock that has been set back passes no time.
 pub fn Timekeeper.read_clock(edit self, now: Moment) {
   passed = now - @last_reading
-  @last_reading = now
+  @skip_to(now)
   if @is_paused or passed < 0s { return }
-  @unplayed += if passed > longest_frame { passed } else { passed * @pace.factor }
+  if passed <= longest_frame { @gained = passed * (@pace.factor - 1) }
+  @unplayed += passed + @gained
 }
 
-pub fn Timekeeper.skip_to(edit self, now: Moment) { @last_reading = now }
+pub fn Timekeeper.skip_to(edit self, now: Moment) {
+  @last_reading = now
+  @gained = 0s
+}
 
 // The time up to which the expedition has been played.
 pub fn Timekeeper.played_to(self) -> Moment { @last_reading - @unplayed }
