@@ -107,3 +107,18 @@ test "a fast pace gets the herd to a record gap sooner, and no farther into it" 
     expect app.timekeeper.pace == if app.expedition.hour < 111 { pace } else { :ordinary }
   }
 }
+
+// A new expedition, with saddles as large as you like.
+fn app_with_capacity(capacity: Int) -> App {
+  file = json.encode(Saved { played_to: start, expedition: Expedition.new() })
+  App.resume(
+    json.decode_saved<Saved>(file.replace(`"capacity":8`, `"capacity":` + "{capacity}")),
+    start,
+  )
+}
+
+test "a record that's millions of miles away is in sight within two seconds" {
+  var app = app_with_capacity(154)
+  for frame in 1..=40 { app.tick(start + 50ms * frame) }
+  expect app.planning_gap().start == 17_051_707
+}
