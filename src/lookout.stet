@@ -15,6 +15,12 @@ pub fn Lookout.new(expedition: Expedition) -> Lookout {
 }
 
 pub fn Lookout.look_ahead(edit self, expedition: Expedition) {
+  spec from = max((old @farthest).start, expedition.crossing.gap.start)
+
+  // It passes over no such gap, and either sees one or covers a million miles.
+  claim road.is_never_dry_for(expedition.width_to_beat(), from, @farthest.start)
+  claim @next_record(expedition) is not none or @farthest.end() > from + 1_000_000
+
   if @farthest.start < expedition.crossing.gap.start { @farthest = expedition.crossing.gap }
   for _ in 0..gaps_per_look {
     if @next_record(expedition) is not none { return }
