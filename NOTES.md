@@ -24,6 +24,7 @@
 - A camel that's out finishes its trip whatever is ordered. Jars at a depot that's taken away stay there, and are used if it's put back before the herd leaves.
 - A new camel is spare. If the herd is on the march, it joins at the next well.
 - Coins are paid on reaching a well. Camels cost from 80, rising by half each time. Saddles add 2 jars and cost from 400, doubling.
+- The plan is tried on the next record gap that needs depots. Late in a game that takes a few seconds to find, and until then it's tried on the last record.
 - The forecast's jars are exact for a gap that's crossed with the plan, herd and saddles as they are. Its hours are a minimum.
 - A faster pace drops back to ordinary at a record gap that needs depots. The clock stops while the help is open.
 - While the program is closed, time passes at the ordinary pace, even if it was paused. Catching up takes about half a second for each day away, and Esc gives up the rest. Setting the computer's clock back passes no time.

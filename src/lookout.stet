@@ -2,8 +2,9 @@
 // for it. That can be millions of miles away, so the search goes a little way at a time.
 import ./expedition { Expedition }
 import ./road { Gap }
+import ./sieve
 
-const gaps_per_look = 200
+const miles_per_look = 1_000_000
 
 // No such gap lies between the expedition and `farthest`.
 pub type Lookout { farthest: Gap }
@@ -22,10 +23,11 @@ pub fn Lookout.look_ahead(edit self, expedition: Expedition) {
   claim @next_record(expedition) is not none or @farthest.end() > from + 1_000_000
 
   if @farthest.start < expedition.crossing.gap.start { @farthest = expedition.crossing.gap }
-  for _ in 0..gaps_per_look {
-    if @next_record(expedition) is not none { return }
-    @farthest = @farthest.next()
-  }
+  if @next_record(expedition) is not none { return }
+
+  limit = @farthest.start + miles_per_look
+  well = sieve.farthest_well(@farthest.start, expedition.width_to_beat(), limit)
+  @farthest = Gap.after(well) else panic("the sieve stops at a well")
 }
 
 // Returns the gap, which may be the current one, or none if it's not in sight yet.

@@ -1,5 +1,5 @@
-// Goes over the road that's behind the expedition, to check a saved log against it. That can be
-// millions of miles, which is too many to test one at a time.
+// Goes over a long stretch of road, to check a saved log against it or to find the next record.
+// That can be millions of miles, which is too many to test one at a time.
 import ./road { Gap, is_prime }
 
 const block_size = 65_536
@@ -10,26 +10,37 @@ pub fn stands_until(record: Gap, later: Gap) -> Bool {
   claim terminates
   claim result == road.is_never_dry_for(record.width, record.start, later.start)
 
-  var last_well = record.start, done = record.start
-  while done < later.start {
-    invariant record.start <= last_well <= done <= max(later.start, record.start)
-    invariant done - last_well < record.width and is_prime(last_well)
+  farthest_well(record.start, record.width, later.start) >= later.start
+}
 
-    block = wells_after(done, min(later.start - done, block_size))
+// The last well up to mile `limit` that can be reached from the one at `first` without crossing a
+// gap that's wider than `width`.
+pub fn farthest_well(first: Size, width: Size, limit: Size) -> Size {
+  proved require is_prime(first) and width >= 1
+  claim is_prime(result) and first <= result <= max(first, limit)
+  claim road.is_never_dry_for(width, first, result)
+  claim every mile in result + 1..=min(result + width, limit) { not is_prime(mile) }
+
+  var last_well = first, done = first
+  while done < limit {
+    invariant first <= last_well <= done <= max(limit, first)
+    invariant done - last_well < width and is_prime(last_well)
+
+    block = wells_after(done, min(limit - done, block_size))
     for index, is_well in block {
-      invariant done + index - last_well < record.width and is_prime(last_well)
+      invariant done + index - last_well < width and is_prime(last_well)
       invariant every mile in last_well + 1..=done + index { not is_prime(mile) }
-      invariant road.is_never_dry_for(record.width, record.start, last_well)
+      invariant road.is_never_dry_for(width, first, last_well)
 
       mile = done + 1 + index
       if is_well { last_well = mile }
-      if mile - last_well >= record.width { return false }
+      if mile - last_well >= width { return last_well }
     }
 
     done += block.size
   }
 
-  true
+  last_well
 }
 
 // Whether each of the `count` miles after `start` has a well.
