@@ -1,5 +1,7 @@
 // A Session runs the view with no terminal.
+import json
 import extra/tui { Frame }
+import ./road { Gap }
 import ./saved { Saved }
 
 const up = "\x1b[A"
@@ -176,4 +178,37 @@ test "a long absence is played a part at a time, and Esc gives up the rest" {
   player.session.send_event(:key(:escape, :plain))
   expect not player.screen().contains("Catching up")
   expect player.app.to_saved().played_to == player.now
+}
+
+const record_wells = [
+  2, 3, 7, 23, 89, 113, 523, 887, 1129, 1327, 9551, 15_683, 19_609, 31_397, 155_921, 360_653,
+  370_261, 492_113, 1_349_533, 1_357_201, 2_010_733, 4_652_353, 17_051_707,
+]
+
+// A player who's at the record gap after this well with 29 camels, one of which is nearly home.
+// The coins, the hours and the jars, in this gap and in the log, are all about `figure`.
+fn late_player(well: Size, capacity: Int, figure: Int) -> Player {
+  width = (Gap.after(well) else panic("there's no well there")).width
+  piles = List.filled(width + 1, "\{}").join(",")
+  camels = `{"mile":0},`.repeat(28)
+    + `{"mile":1,"water":1,"stops":[{"mile":0,"arrives_with":0,"leaves_with":0}]}`
+  entries = record_wells.filter(earlier => earlier < well).map(earlier => {
+    "\{\"gap\":{earlier},\"jars_spent\":{figure},\"jars_abandoned\":0,\"camels\":3,\"hours\":{figure}}"
+  })
+
+  file = """
+    \{"played_to":"{start}","expedition":\{
+      "crossing":\{"gap":{well},"capacity":{capacity},"camels":[{camels}],"piles":[{piles}],
+        "drawn":{figure},"drunk":{figure - 1}},
+      "plan":\{"routes":[{List.filled(29, "null").join(",")}]},"guide":\{"stride":{capacity / 3}},
+      "hour":{figure},"coins":{figure},"log":[{entries.join(",")}]}}
+    """
+  app = App.resume(json.decode_saved<Saved>(file), start)
+  Player { app, now: start, session: ui.Session.new((80, 24)) }
+}
+
+test "the trips to go and the spare camels can be read a month into a game" {
+  var player = late_player(1_357_201, capacity: 36, figure: 1_539_468)
+  screen = player.screen()
+  expect screen.contains("trips to go: 95k.") and screen.contains("29 of 29 camels spare")
 }
