@@ -212,3 +212,10 @@ test "the trips to go and the spare camels can be read a month into a game" {
   screen = player.screen()
   expect screen.contains("trips to go: 95k.") and screen.contains("29 of 29 camels spare")
 }
+
+test "nothing is cut off at 80 by 24, however large the figures grow" {
+  well = Size(each(113, 19_609, 1_357_201, 17_051_707))
+  figure = 10.pow(each(4, 6, 7, 9, 12, 15)) - 1
+  var player = late_player(well, capacity: each(8, 36, 60), figure)
+  expect not player.screen().contains("…")
+}
