@@ -1,6 +1,7 @@
 // The log of record gaps: its latest lines on the main screen, and the whole of it in a dialog.
 import extra/term_ui as ui
 import ./expedition { Record }
+import ./figures { Detail, detail_for }
 
 pub const title = "Log of record gaps"
 
@@ -14,25 +15,27 @@ const columns = [
 ]
 
 pub fn show_latest(log: [Record]) {
-  ui.panel(title, height: :fill, padding: (1, 0), () => ui.with_size((_, rows) => {
-    for record in log.last_items(rows) { ui.label(describe(record)) }
+  ui.panel(title, height: :fill, padding: (1, 0), () => ui.with_size((room, rows) => {
+    for record in log.last_items(rows) {
+      ui.label(describe(record, detail_for(describe(record, :exact), room)))
+    }
   }))
 }
 
-fn describe(record: Record) -> Text {
+fn describe(record: Record, detail: Detail) -> Text {
   gap = "Gap of {record.gap.width} from mile {record.gap.start.with_commas()}"
-  hours = if record.hours == 1 { "1 hour" } else { "{record.hours.with_commas()} hours" }
-  "{gap}: {record.jars_spent.with_commas()} jars spent in {hours}."
+  hours = if record.hours == 1 { "1 hour" } else { "{detail.write(record.hours)} hours" }
+  "{gap}: {detail.write(record.jars_spent)} jars spent in {hours}."
 }
 
 // Shows the newest first, and returns the row that's selected.
 pub fn show_all(log: [Record], selected: Size) -> Size {
   ui.table_list("log", columns, log.size, selected, (row, column) => {
-    ui.label(figures(log[log.size - 1 - row])[column].with_commas(), align: :right)
+    ui.label(cells(log[log.size - 1 - row])[column].with_commas(), align: :right)
   })
 }
 
-fn figures(record: Record) -> [Size; 6] {
+fn cells(record: Record) -> [Size; 6] {
   [
     record.gap.width,
     record.gap.start,

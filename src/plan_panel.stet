@@ -4,6 +4,7 @@ import extra/term_ui as ui
 import extra/tui { Frame, Style }
 import ./app { App }
 import ./dispatch { Guide }
+import ./figures { short }
 import ./forecast { Forecast, Workload }
 import ./plan { Offset, Plan }
 import ./road { Gap }
@@ -34,8 +35,8 @@ pub fn show(edit app: App) {
     ui.row(gap: 2, () => {
       ui.label("{cost(planned)}", style: Style { bold: true })
       ui.label("(no plan: {cost(unplanned)})", style: muted)
-      ui.spacer()
-      ui.label("{expedition.plan.spare_camels()} of {expedition.plan.herd_size()} camels spare")
+      spare = "{expedition.plan.spare_camels()} of {expedition.plan.herd_size()} camels spare"
+      ui.label(spare, align: :right, width: :fill)
     })
   })
 
@@ -54,17 +55,6 @@ pub fn show(edit app: App) {
 fn cost(outlook: Forecast) -> Text {
   if outlook.is_countless() { return "countless jars" }
   "{short(outlook.jars)} jars, {short(outlook.min_hours)}+ h"
-}
-
-// Writes a number in at most five columns, rounding down.
-fn short(number: Size) -> Text {
-  var scaled = number
-  for suffix in ["", "k", "M", "G", "T"] {
-    if scaled < 10_000 { return "{scaled}{suffix}" }
-    scaled /= 1000
-  }
-
-  "{scaled}P"
 }
 
 // One mile of the strip, with a text for each of the rows that it fills.
@@ -140,6 +130,3 @@ fn crew(depot: Workload, plan: Plan) -> Text {
   if depot.camels == 0 { return "guide" }
   if depot.camels == own { "{own}" } else { "{own}+{depot.camels - own}" }
 }
-
-expect [9999, 10_000, 9_999_999, 12_345_678].map(n => short(Size(n)))
-  == ["9999", "10k", "9999k", "12M"]

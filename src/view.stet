@@ -3,6 +3,7 @@ import extra/term_ui as ui
 import extra/tui { Run, Style }
 import ./app { App }
 import ./expedition { Expedition }
+import ./figures { Detail, detail_for }
 import ./log_view
 import ./plan_panel
 import ./prices
@@ -83,40 +84,58 @@ fn status_line(edit app: App) {
     return ui.label(" Catching up: {hours} hours to go. Esc gives them up.", style: highlight)
   }
 
-  if app.notice.is_empty() { return ui.label(" {activity(app.expedition)}") }
+  if app.notice.is_empty() {
+    return ui.with_size(height: :fixed(1), (room, _) => {
+      ui.label(activity(app.expedition, detail_for(activity(app.expedition, :exact), room)))
+    })
+  }
+
   ui.label(" {app.notice}", style: highlight)
 
   // The timer is named after the notice, so a new notice gets its full time.
   if ui.after(app.notice, notice_time) { app.notice.clear() }
 }
 
-fn activity(expedition: Expedition) -> Text {
+fn activity(expedition: Expedition, detail: Detail) -> Text {
   crossing = expedition.crossing
   kind = if expedition.is_at_record_gap() { "Record gap" } else { "Gap" }
-  gap = "{kind} of {crossing.gap.width} from mile {crossing.gap.start.with_commas()}"
+  gap = " {kind} of {crossing.gap.width} from mile {crossing.gap.start.with_commas()}"
   if crossing.has_herd_left() { return "{gap}: on the march." }
   depots = supply_line.survey(crossing, expedition.plan.depots, expedition.guide.stride)
   trips = depots.sum(depot => depot.trips)
-  to_go = if trips >= supply_line.countless { "countless" } else { trips.with_commas() }
-  "{gap}: {crossing.drawn.with_commas()} jars drawn, trips to go: {to_go}."
+  to_go = if trips < supply_line.countless {
+    detail.write(trips)
+  } else if detail is :exact {
+    "countless"
+  } else {
+    "{detail.write(supply_line.countless)}+"
+  }
+
+  "{gap}: {detail.write(crossing.drawn)} jars drawn, trips to go: {to_go}."
 }
 
 fn shop(expedition: Expedition) {
+  ui.with_size(height: :fixed(1), (room, _) => {
+    exact_line = shop_runs(expedition, :exact).map(run => run.text).join("")
+    ui.styled_text(shop_runs(expedition, detail_for(exact_line, room)), wraps: false)
+  })
+}
+
+fn shop_runs(expedition: Expedition, detail: Detail) -> List<Run> {
   coins = expedition.coins
   capacity = expedition.crossing.capacity
   saddles = "saddles, {capacity}→{capacity + prices.jars_per_saddle} jars"
-  runs: List<Run> = [
-    Run { text: " {coins.with_commas()} coins", style: highlight },
-    offer('c', "camel", expedition.camel_price(), coins),
-    offer('s', saddles, expedition.saddle_price(), coins),
+  [
+    Run { text: " {detail.write(coins)} coins", style: highlight },
+    offer('c', "camel", expedition.camel_price(), coins, detail),
+    offer('s', saddles, expedition.saddle_price(), coins, detail),
   ]
-  ui.styled_text(runs, wraps: false)
 }
 
-fn offer(key: Char, item: Str, price: Size?, coins: Size) -> Run {
+fn offer(key: Char, item: Str, price: Size?, coins: Size, detail: Detail) -> Run {
   cost = price else return Run { text: "" }
   style = if cost <= coins { Style { color: :green, bold: true } } else { Style {} }
-  Run { text: "  [{key}] {item}: {cost.with_commas()}", style }
+  Run { text: "  [{key}] {item}: {detail.write(cost)}", style }
 }
 
 fn help_dialog(edit app: App) {
