@@ -110,6 +110,14 @@ test "Tab goes to the depot that's holding things up" {
   expect player.app.cursor == 4
 }
 
+test "of the guide's depots, Tab goes to the one that takes longest" {
+  var player = player_at(2)
+  screen = player.press("{left} {right} {right} {right} {right} {right} ")
+  expect plan_row(screen, "hours") == "8 12 12 16 10 12"
+  _ = player.press("\t")
+  expect player.app.cursor == 4
+}
+
 test "Space places a depot and takes it away" {
   var player = player_at(2)
   expect plan_row(player.press("{right} "), "mile") == "▲3 △5 △7 (≈)"
