@@ -1,6 +1,7 @@
 // A Session runs the view with no terminal.
 import json
 import extra/tui { Frame }
+import ./forecast
 import ./road { Gap }
 import ./saved { Saved }
 
@@ -116,6 +117,23 @@ test "of the guide's depots, Tab goes to the one that takes longest" {
   expect plan_row(screen, "hours") == "8 12 12 16 10 12"
   _ = player.press("\t")
   expect player.app.cursor == 4
+}
+
+type Near = Int where 1 <= it <= 6
+
+test "with any plan, Tab goes to the most hours of those in red" (
+  depots: List<Near>,
+  routes: List<Near>,
+) {
+  var player = player_at(2)
+  for mile in depots { player.app.give(:toggle_depot(mile)) }
+  for mile in routes { player.app.give(:assign_camel(mile)) }
+  _ = player.press("\t")
+
+  outlook = forecast.of_plan(player.app.expedition.plan, player.app.planning_gap(), 8, stride: 2)
+  in_red = outlook.depots.filter(depot => depot.is_slowest)
+  chosen = in_red.first_where(depot => depot.mile == player.app.cursor) else panic("it isn't red")
+  expect in_red.all(depot => depot.hours <= chosen.hours)
 }
 
 test "Space places a depot and takes it away" {
