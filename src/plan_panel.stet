@@ -43,7 +43,7 @@ pub fn show(edit app: App) {
   if ui.is_pressed(:left) { app.move_cursor(-1) }
   if ui.is_pressed(:right) { app.move_cursor(1) }
   if ui.is_pressed(:tab)
-      and planned.depots.first_where(depot => depot.is_slowest) is some(slowest) {
+      and planned.depots.max_by(depot => (depot.is_slowest, depot.hours)) is some(slowest) {
     app.move_cursor_to(slowest.mile)
   }
 
