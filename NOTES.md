@@ -4,6 +4,9 @@
 - Does "carries on unattended" include the time when the program is closed? It's taken to, so the expedition is saved, and catches up at the next start.
 - The spec doesn't say what happens when the player's routes can't cross a gap. So that an unattended expedition isn't stuck there, a guide makes up the difference, slowly.
 - "The water spent to cross" a gap is taken to be every jar drawn from the well before it, including any that stay behind in the sand.
+- Should a neglected expedition keep up some pace? With no plan and nothing bought, the gap at mile 15,683 takes 12 days, the one at 19,609 half a year, and the one at 31,397 centuries. That's left as the reason to play. The guide could buy saddles instead.
+- Should each order be saved at once? It isn't, so that a slow disk doesn't delay every order. The price is that the last two seconds' orders can be lost, as the rule on saving says below.
+- Should an edited file be refused for figures that no game could reach? It isn't. Its coins, its count of wells and the figures in its log are largely taken on trust, and coins or hours near 2^56 stop the expedition with a panic.
 
 ## Rules that must always hold
 1. Wells stand at exactly the prime-numbered miles.
@@ -29,5 +32,5 @@
 - The plan's figures, and any others that don't fit their line, are rounded down, as in 1539k or 26G. The log that `l` opens isn't rounded.
 - A faster pace drops back to ordinary at a record gap that needs depots. The clock stops while the help is open.
 - While the program is closed, time passes at the ordinary pace, even if it was paused. Catching up takes about half a second for each day away, and Esc gives up the rest. Setting the computer's clock back passes no time.
-- The expedition is saved every 2 seconds and at the end, so only a kill or a power cut can lose an order. A file that can't be read, or that breaks a rule, is left alone and the program doesn't start. Only one copy of the program can open a folder.
+- The expedition is saved every 2 seconds and at the end, so an order can be lost only to a kill, a power cut, or a signal that comes while the terminal is frozen. A file that can't be read, or that breaks a rule, is left alone and the program doesn't start. Only one copy of the program can open a folder.
 - A game keeps to the folder that it opened, even if that's moved or another takes its name. If the folder is removed, the game says that it isn't saved. The folder may be a link, but the file in it may not.
