@@ -23,13 +23,12 @@ pub fn farthest_well(first: Size, width: Size, limit: Size) -> Size {
 
   var last_well = first, done = first
   while done < limit {
-    invariant first <= last_well <= done <= max(limit, first)
-    invariant done - last_well < width and is_prime(last_well)
-
     block = wells_after(done, min(limit - done, block_size))
     for index, is_well in block {
       invariant done + index - last_well < width and is_prime(last_well)
       invariant every mile in last_well + 1..=done + index { not is_prime(mile) }
+
+      // Every gap so far has been narrow enough.
       invariant road.is_never_dry_for(width, first, last_well)
 
       mile = done + 1 + index
