@@ -114,6 +114,19 @@ test "Ctrl-C and SIGTERM save the last order" with scenarios {
   })
 }
 
+test "a signal in the middle of a save loses no order" with scenarios {
+  scenarios.run(main, autostart: false, () => {
+    game = start_with_route()
+    scenarios.main_host().set_disk_fault(:slow(200ms))
+    if each(true, false) { game.type_text("q") } else { _ = tasks.sleep(save_interval) }
+    _ = tasks.sleep(100ms)
+    expect read_file(save_file) is none
+
+    game.signal(:term)
+    expect game.wait_for_exit(time_to_stop) == 143 and saved_expedition().plan.depots == [2]
+  })
+}
+
 test "a kill loses no order that's more than a few seconds old" with scenarios {
   scenarios.run(main, autostart: false, () => {
     game = start_with_route()

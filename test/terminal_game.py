@@ -56,6 +56,14 @@ class Game:
     def press(self, keys):
         os.write(self.keyboard, keys.encode())
 
+    def wait_until_keys_are_read(self):
+        deadline = time.monotonic() + 10
+        while True:
+            time.sleep(0.05)  # A key takes a moment to reach the terminal's input.
+            if not select.select([self.terminal], [], [], 0)[0]:
+                return
+            assert time.monotonic() < deadline, "it didn't read the keys"
+
     def read_output(self):
         if select.select([self.keyboard], [], [], 0.02)[0]:
             self.output += self.decoder.decode(os.read(self.keyboard, 65536))
