@@ -15,7 +15,7 @@
 4. Water comes only from wells, and every jar drawn is drunk, carried or lying in the sand.
 5. The expedition never waits for me. However I leave the routes, it keeps working toward the next well.
 6. The log has every record gap and no other, with the water that it really took.
-7. Closing the program loses nothing.
+7. Closing the program loses nothing. An order that the game has carried out is there at the next start, whether or not the screen has shown it, unless the game was killed outright, the power failed or the file couldn't be written. A key that the game hasn't read isn't an order. However the game ends, the file is whole, and no time is lost or played twice.
 
 ## Other rules
 - An expedition starts at mile 2 with 3 camels that carry 8 jars each. A camel walks a mile an hour, and four hours pass each second at the ordinary pace.
@@ -32,5 +32,7 @@
 - The plan's figures, and any others that don't fit their line, are rounded down, as in 1539k or 26G. The log that `l` opens isn't rounded.
 - A faster pace drops back to ordinary at a record gap that needs depots. The clock stops while the help is open.
 - While the program is closed, time passes at the ordinary pace, even if it was paused. Catching up takes about half a second for each day away, and Esc gives up the rest. Setting the computer's clock back passes no time.
-- The expedition is saved every 2 seconds and at the end, so an order can be lost only to a kill, a power cut, or a signal that comes while the terminal is frozen. A file that can't be read, or that breaks a rule, is left alone and the program doesn't start. Only one copy of the program can open a folder.
+- The expedition is saved every 2 seconds, at Ctrl-Z and at the end. A save that fails is reported, and the game goes on.
+- After a signal, the game saves and then waits up to 4 seconds for a frozen terminal. If that stays frozen, the game ends by the signal, and the terminal may need a `reset`. It takes 10 seconds if the freeze caught it suspending at Ctrl-Z.
+- A file that can't be read, or that breaks a rule, is left alone and the program doesn't start. Only one copy of the program can open a folder.
 - A game keeps to the folder that it opened, even if that's moved or another takes its name. If the folder is removed, the game says that it isn't saved. The folder may be a link, but the file in it may not.

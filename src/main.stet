@@ -9,6 +9,7 @@ import settings
 import terminal
 import extra/term_ui as ui
 import ./app { App }
+import ./output { Backlog }
 import ./saved
 import ./view
 
@@ -21,6 +22,10 @@ Options is cli.Cli { folder as "FOLDER" }
 
 // How long the program has to finish after a signal such as SIGTERM.
 const time_to_stop = 5s
+
+// How much of that it waits for a frozen terminal, in the hope of putting it back as it was.
+const time_to_thaw = 4s
+
 const save_interval = 2s
 
 type Failure { message: LogLine }
@@ -43,9 +48,29 @@ fn lock_folder(folder: io.Folder) -> io.Lock {
 }
 
 // The expedition goes on after a failure, and the save is tried again.
+fn save_or_warn(folder: io.Folder, edit app: App) {
+  app.to_saved().save(folder) catch e { app.notice = "Not saved: {e}" }
+}
+
 fn autosave(folder: io.Folder, edit app: App) {
-  if ui.every("save", save_interval) {
-    app.to_saved().save(folder) catch e { app.notice = "Not saved: {e}" }
+  if ui.every("save", save_interval) { save_or_warn(folder, edit app) }
+
+  // Ctrl-Z goes on to suspend the game, which may never get to run again.
+  ui.intercept_keys(event => {
+    if event is :key(:char('z'), :ctrl) { as_cleanup(() => save_or_warn(folder, edit app)) }
+    false
+  })
+}
+
+// Returns when the player quits or a signal comes, even if the terminal is frozen.
+fn run_screen(screen: terminal.Screen, folder: io.Folder, edit app: App) -> ui.Ending {
+  with ScreenIo = screen.io(), ScreenIo = output.ReleaseToSuspend {} {
+    ui.run(edit app, ui.Options { uses_mouse: false }, (edit draft, edit provider) => {
+      with ui.View = edit provider {
+        view.show(edit draft, Clock.now())
+        autosave(folder, edit draft)
+      }
+    })
   }
 }
 
@@ -70,21 +95,28 @@ fn play(path: Path) -> ui.Ending {
 
   now = Clock.now()
   var app = if previous is some(found) { App.resume(found, now) } else { App.begin(now) }
-  (ending, received) = terminal.full_screen(time_to_stop, screen => with ScreenIo = screen.io() {
-    ui.run(edit app, ui.Options { uses_mouse: false }, (edit draft, edit provider) => {
-      with ui.View = edit provider {
-        view.show(edit draft, Clock.now())
-        autosave(folder, edit draft)
+  var save_failure: io.Error? = none
+  (ending, received) = with Backlog = output.Unsent.new() {
+    // allow(unused-provider): the backlog is sent to the real terminal.
+    with Stdout = output.HeldOutput {} {
+      terminal.full_screen(time_to_stop, screen => {
+        reason = run_screen(screen, folder, edit app)
+        deadline = Clock.monotonic() + time_to_thaw
+
+        // Save before the screen closes. That may never finish, and signals aren't caught after it.
+        as_cleanup(() => app.to_saved().save(folder)) catch e { save_failure = e }
+        output.finish(deadline)
+        reason
+      }) catch e {
+        fail Failure { message: "can't use the terminal: {e}" }
       }
-    })
-  }) catch e {
-    fail Failure { message: "can't use the terminal: {e}" }
+    }
   }
 
   // If a signal stopped the program, it exits by that signal once main has returned.
   if received is some(signal) { Signals.exit_with_signal(signal) }
 
-  app.to_saved().save(folder) catch e { fail Failure { message: "can't save the expedition: {e}" } }
+  if save_failure is some(e) { fail Failure { message: "can't save the expedition: {e}" } }
   ending
 }
 

@@ -10,6 +10,7 @@ import ./expedition { Expedition }
 import ./saved { Saved }
 
 const up = "\x1b[A"
+const down = "\x1b[B"
 const save_file = "trek/expedition.json"
 
 fn screen(game: HostProcess) -> Text {
@@ -116,14 +117,45 @@ test "Ctrl-C and SIGTERM save the last order" with scenarios {
 
 test "a signal in the middle of a save loses no order" with scenarios {
   scenarios.run(main, autostart: false, () => {
+    first_autosave = Clock.now() + save_interval
     game = start_with_route()
     scenarios.main_host().set_disk_fault(:slow(200ms))
-    if each(true, false) { game.type_text("q") } else { _ = tasks.sleep(save_interval) }
+    if each(true, false) {
+      game.type_text("q")
+    } else {
+      _ = tasks.sleep(first_autosave - Clock.now())
+    }
+
     _ = tasks.sleep(100ms)
     expect read_file(save_file) is none
 
     game.signal(:term)
     expect game.wait_for_exit(time_to_stop) == 143 and saved_expedition().plan.depots == [2]
+  })
+}
+
+test "orders don't wait for a slow disk between autosaves" with scenarios {
+  scenarios.run(main, autostart: false, () => {
+    game = start_with_route()
+    scenarios.main_host().set_disk_fault(:slow(200ms))
+    for _ in 0..20 {
+      for (key, expected) in [(up, "1 of 3 camels spare"), (down, "2 of 3 camels spare")] {
+        game.type_text(key)
+        _ = tasks.sleep(30ms)
+        expect screen(game).contains(expected)
+      }
+    }
+
+    quit(game)
+  })
+}
+
+test "a last save that fails is reported, and the game still ends by its signal" with scenarios {
+  scenarios.run(main, autostart: false, () => {
+    game = start_with_route()
+    scenarios.main_host().edit_disk(disk => disk.free_bytes = 0)
+    game.signal(:term)
+    expect game.wait_for_exit(1s) == 143 and screen(game).contains("can't save the expedition")
   })
 }
 

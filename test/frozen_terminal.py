@@ -200,6 +200,36 @@ def no_time_is_lost_or_played_twice(seconds_frozen):
     assert time_at_hour_zero(folder) == start
 
 
+LEAVE_SCREEN = "\x1b[?1049l"
+
+
+def a_terminal_that_thaws_is_put_back(signal, seconds_frozen):
+    with Game(new_folder()) as game:
+        game.wait_for("carry on")
+        game.freeze()
+        if signal:
+            game.process.send_signal(signal)
+        else:
+            game.press("q")
+        time.sleep(seconds_frozen)
+        game.thaw()
+        assert game.wait_for_exit(5) == (-signal if signal else 0)
+        game.read_output()
+        assert game.output.endswith(LEAVE_SCREEN), repr(game.output[-200:])
+
+
+def ctrl_z_leaves_the_screen_before_it_suspends():
+    with Game(new_folder(), ["bash", "-mc", '"$0" "$1"; echo suspended; read; fg']) as game:
+        close_help(game)
+        game.press("\x1a")
+        game.wait_for("suspended")
+        assert LEAVE_SCREEN in game.output
+        game.output = ""
+        game.press(ENTER)
+        game.wait_for("3 of 3 camels spare")
+        game.quit()
+
+
 # Each way to freeze gets every signal, and the kinds of order take turns.
 keys = itertools.cycle(ORDERS)
 CASES = [
@@ -214,6 +244,9 @@ CASES = [
     *((an_unshown_order_is_kept, key, signal) for key in ORDERS for signal in SIGNALS),
     *((an_order_is_kept_if_half_a_frame_is_sent, next(keys), signal) for signal in SIGNALS),
     *((no_time_is_lost_or_played_twice, seconds) for seconds in [0, 0.7, 3]),
+    (a_terminal_that_thaws_is_put_back, SIGTERM, 1),
+    (a_terminal_that_thaws_is_put_back, None, 6),
+    (ctrl_z_leaves_the_screen_before_it_suspends,),
 ]
 
 

@@ -22,13 +22,13 @@ SECONDS_TO_END = 12
 
 
 class Game:
-    def __init__(self, folder):
+    def __init__(self, folder, launcher=()):
         self.keyboard, self.terminal = pty.openpty()
         self.resize(80, 24)
         self.output = ""
         self.decoder = codecs.getincrementaldecoder("utf-8")()
         self.process = subprocess.Popen(
-            [os.environ["PROGRAM"], folder],
+            [*launcher, os.environ["PROGRAM"], folder],
             stdin=self.terminal,
             stdout=self.terminal,
             stderr=self.terminal,
