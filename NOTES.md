@@ -1,12 +1,7 @@
 # Notes
 
 ## Open questions about the spec
-- Does "carries on unattended" include the time when the program is closed? It's taken to, so the expedition is saved, and catches up at the next start.
-- The spec doesn't say what happens when the player's routes can't cross a gap. So that an unattended expedition isn't stuck there, a guide makes up the difference, slowly.
-- "The water spent to cross" a gap is taken to be every jar drawn from the well before it, including any that stay behind in the sand.
-- Should a neglected expedition keep up some pace? With no plan and nothing bought, the gap at mile 15,683 takes 12 days, the one at 19,609 half a year, and the one at 31,397 centuries. That's left as the reason to play. The guide could buy saddles instead.
-- Should each order be saved at once? It isn't, so that a slow disk doesn't delay every order. The price is that the last two seconds' orders can be lost, as the rule on saving says below.
-- Should an edited file be refused for figures that no game could reach? It isn't. Its coins, its count of wells and the figures in its log are largely taken on trust, and coins or hours near 2^56 stop the expedition with a panic.
+None.
 
 ## Rules that must always hold
 1. Wells stand at exactly the prime-numbered miles.
@@ -23,6 +18,8 @@
 - A gap uses the planned depots only as far as the first from which one load reaches the far well. Camels whose routes go farther work on that last depot.
 - A depot that's half a load or more past the one before is out of reach, so the guide adds one between, a third of a load on. That distance is fixed on arrival at the gap, even if saddles are bought there.
 - The guide stocks any depot that has no camel on its route, and borrows an idle camel if none is spare.
+- The guide buys nothing, so a neglected expedition may become very slow. With no plan and nothing bought, the gap at mile 15,683 takes 12 days, the one at 19,609 half a year, and the one at 31,397 centuries.
+- The water spent on a gap is every jar drawn from the well before it, including those left in the sand.
 - The herd crosses together, once the depots are stocked and every shuttle is home.
 - A camel that's out finishes its trip whatever is ordered. Jars at a depot that's taken away stay there, and are used if it's put back before the herd leaves.
 - A new camel is spare. If the herd is on the march, it joins at the next well.
@@ -33,6 +30,7 @@
 - A faster pace drops back to ordinary at a record gap that needs depots. The clock stops while the help is open.
 - While the program is closed, time passes at the ordinary pace, even if it was paused. Catching up takes about half a second for each day away, and Esc gives up the rest. Setting the computer's clock back passes no time.
 - The expedition is saved every 2 seconds, at Ctrl-Z and at the end. A save that fails is reported, and the game goes on.
-- After a signal, the game saves and then waits up to 4 seconds for a frozen terminal. If that stays frozen, the game ends by the signal, and the terminal may need a `reset`. It takes 10 seconds if the freeze caught it suspending at Ctrl-Z.
+- After a signal, the game saves and then waits up to 4 seconds for a frozen terminal. If that stays frozen, the game ends by the signal, and the terminal may need a `reset`. Ending takes about 10 seconds if it's stuck in Ctrl-Z, or has a failed save to report.
 - A file that can't be read, or that breaks a rule, is left alone and the program doesn't start. Only one copy of the program can open a folder.
+- In an edited file, the coins, the count of wells and the log's old figures are taken on trust, within the limits that README.md gives.
 - A game keeps to the folder that it opened, even if that's moved or another takes its name. If the folder is removed, the game says that it isn't saved. The folder may be a link, but the file in it may not.
