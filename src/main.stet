@@ -11,6 +11,7 @@ import extra/term_ui as ui
 import ./app { App }
 import ./output { Backlog }
 import ./saved
+import ./suspend { Latest }
 import ./view
 
 // Push a caravan along a desert road whose wells stand at the prime-numbered miles.
@@ -48,23 +49,19 @@ fn lock_folder(folder: io.Folder) -> io.Lock {
 }
 
 // The expedition goes on after a failure, and the save is tried again.
-fn save_or_warn(folder: io.Folder, edit app: App) {
-  app.to_saved().save(folder) catch e { app.notice = "Not saved: {e}" }
-}
-
 fn autosave(folder: io.Folder, edit app: App) {
-  if ui.every("save", save_interval) { save_or_warn(folder, edit app) }
+  Latest.update(app.to_saved())
+  if ui.every("save", save_interval) {
+    app.to_saved().save(folder) catch e { Latest.report(e) }
+  }
 
-  // Ctrl-Z goes on to suspend the game, which may never get to run again.
-  ui.intercept_keys(event => {
-    if event is :key(:char('z'), :ctrl) { as_cleanup(() => save_or_warn(folder, edit app)) }
-    false
-  })
+  if Latest.take_failure() is some(e) { app.notice = "Not saved: {e}" }
 }
 
 // Returns when the player quits or a signal comes, even if the terminal is frozen.
 fn run_screen(screen: terminal.Screen, folder: io.Folder, edit app: App) -> ui.Ending {
-  with ScreenIo = screen.io(), ScreenIo = output.ReleaseToSuspend {} {
+  snapshot = suspend.Snapshot { saved: app.to_saved() }
+  with Latest = take snapshot, ScreenIo = screen.io(), ScreenIo = suspend.SaveFirst { folder } {
     ui.run(edit app, ui.Options { uses_mouse: false }, (edit draft, edit provider) => {
       with ui.View = edit provider {
         view.show(edit draft, Clock.now())

@@ -222,6 +222,17 @@ test "a save that fails is reported, and the game goes on" with scenarios {
   })
 }
 
+test "a save that fails at Ctrl-Z is reported" with scenarios {
+  scenarios.run(main, autostart: false, () => {
+    game = start_with_route()
+    scenarios.main_host().edit_disk(disk => disk.free_bytes = 0)
+    game.type_text("\x1a")
+    _ = tasks.sleep(100ms)
+    game.signal(:cont)
+    press(game, "", "Not saved")
+  })
+}
+
 test "it says so if there's no terminal" with scenarios {
   scenarios.run(main, autostart: false, () => {
     outcome = run_command("trek")

@@ -3,7 +3,6 @@
 // The libraries make writes that can't be canceled: to close the screen, to finish a frame, at
 // Ctrl-L and after a SIGCONT. Under `HeldOutput` those join a backlog, which goes with the next
 // frame.
-import screen_io { ScreenIo }
 import tasks
 
 pub shared port Backlog = Unsent { hold, release, write, flush, take_all, put_back, is_empty }
@@ -50,20 +49,6 @@ pub HeldOutput is Stdout {
     }
 
     :done
-  }
-}
-
-// At Ctrl-Z, the screen really has to be left before the shell gets the terminal.
-pub data ReleaseToSuspend {}
-
-pub ReleaseToSuspend is ScreenIo {
-  forward size, palette, is_full_screen, hold, release, draw, write, read, wait_for_resize
-
-  fn suspend(self) -> ScreenIo.suspend {
-    Backlog.release()
-    outcome = ScreenIo.suspend()
-    Backlog.hold()
-    outcome
   }
 }
 
