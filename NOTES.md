@@ -11,6 +11,9 @@ None.
 5. The expedition never waits for me. However I leave the routes, it keeps working toward the next well.
 6. The log has every record gap and no other, with the water that it really took.
 7. Closing the program loses nothing. An order that the game has carried out is there at the next start, whether or not the screen has shown it, unless the game was killed outright, the power failed or the file couldn't be written. A key that the game hasn't read isn't an order. However the game ends, the file is whole, and no time is lost or played twice.
+8. The quartermaster never makes the forecast worse by changing the plan, and never changes it while drafting is off.
+9. He spends only while buying is on, and only coins that I have.
+10. What he does depends on the hours played and my orders, and never on the pace or on whether the program was open.
 
 ## Other rules
 - An expedition starts at mile 2 with 3 camels that carry 8 jars each. A camel walks a mile an hour, and four hours pass each second at the ordinary pace.
@@ -18,7 +21,7 @@ None.
 - A gap uses the planned depots only as far as the first from which one load reaches the far well. Camels whose routes go farther work on that last depot.
 - A depot that's half a load or more past the one before is out of reach, so the guide adds one between, a third of a load on. That distance is fixed on arrival at the gap, even if saddles are bought there.
 - The guide stocks any depot that has no camel on its route, and borrows an idle camel if none is spare.
-- The guide buys nothing, so a neglected expedition may become very slow. With no plan and nothing bought, the gap at mile 15,683 takes 12 days, the one at 19,609 half a year, and the one at 31,397 centuries.
+- The guide buys nothing, so without the quartermaster a neglected expedition may become very slow. With no plan and nothing bought, the gap at mile 15,683 takes 12 days, the one at 19,609 half a year, and the one at 31,397 centuries.
 - The water spent on a gap is every jar drawn from the well before it, including those left in the sand.
 - The herd crosses together, once the depots are stocked and every shuttle is home.
 - A camel that's out finishes its trip whatever is ordered. Jars at a depot that's taken away stay there, and are used if it's put back before the herd leaves.
@@ -26,6 +29,12 @@ None.
 - Coins are paid on reaching a well. Camels cost from 80, rising by half each time. Saddles add 2 jars and cost from 400, doubling.
 - The plan is tried on the next record gap that needs depots. Late in a game that takes a few seconds to find, and until then it's tried on the last record.
 - The forecast's jars are exact for a gap that's crossed with the plan, herd and saddles as they are. Its hours are a minimum.
+- The quartermaster is hired for good, for 5,000 coins. His two duties start off. He does one as soon as it's turned on, even in a pause, and again at each well, after the coins are paid and before any camel sets out. The gap starts as if the herd had arrived with what he bought.
+- Buying: he buys the cheaper of a camel and saddles (saddles on a tie), at my prices, until he can't pay for either. If drafting is on, he drafts once after all of that, and after each purchase of mine.
+- Drafting: he plans for the next record gap that needs depots, counting the one that the herd is in, even if it isn't in sight. He tries each regular spacing of depots that's under half a load. With each, he gives out every camel in turn, to the depot that Tab would go to: of those in red, the one with the most hours, and then the nearest.
+- His draft is the one with the fewest forecast hours, then the fewest jars, then the widest spacing. It replaces the whole plan only if it has fewer hours, or the same hours and fewer jars.
+- Space, ↑ or ↓ turns drafting off, unless it's refused, and makes the plan mine as it then stands. u brings my last plan back and turns drafting off, and camels bought since are spare. If no draft has replaced my plan, u is refused, and drafting stays as it is.
+- After an absence, I'm told what he bought in it. That leaves out what my own keys bought while the game was catching up.
 - The plan's figures, and any others that don't fit their line, are rounded down, as in 1539k or 26G. The log that `l` opens isn't rounded.
 - A faster pace drops back to ordinary at a record gap that needs depots. The clock stops while the help is open.
 - While the program is closed, time passes at the ordinary pace, even if it was paused. Catching up takes about half a second for each day away, and Esc gives up the rest. Setting the computer's clock back passes no time.
