@@ -48,3 +48,8 @@ pub fn of_plan(plan: Plan, gap: Gap, capacity: Size, stride: Offset) -> Forecast
 pub fn Forecast.is_countless(self) -> Bool {
   @depots.any(depot => depot.trips == supply_line.countless)
 }
+
+// Of the depots that hold up the crossing, the one with the most hours, and then the nearest.
+pub fn Forecast.slowest_mile(self) -> Offset? {
+  @depots.max_by(depot => (depot.is_slowest, depot.hours))?.mile
+}

@@ -42,11 +42,7 @@ pub fn show(edit app: App) {
 
   if ui.is_pressed(:left) { app.move_cursor(-1) }
   if ui.is_pressed(:right) { app.move_cursor(1) }
-  if ui.is_pressed(:tab)
-      and planned.depots.max_by(depot => (depot.is_slowest, depot.hours)) is some(slowest) {
-    app.move_cursor_to(slowest.mile)
-  }
-
+  if ui.is_pressed(:tab) and planned.slowest_mile() is some(mile) { app.move_cursor_to(mile) }
   if ui.is_pressed(:char(' ')) { app.give(:toggle_depot(app.cursor)) }
   if ui.is_pressed(:up) { app.give(:assign_camel(app.cursor)) }
   if ui.is_pressed(:down) { app.give(:release_camel(app.cursor)) }
