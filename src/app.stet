@@ -120,4 +120,5 @@ table explain(refusal: Refusal) -> Str {
   :too_few_coins     => "You can't afford that yet. Each camel earns a coin for each mile gained."
   :no_spare_camel    => "No camel is spare. Buy one, or take one off another route."
   :no_camel_on_route => "No camel shuttles to this mile."
+  :already_hired     => "You have a quartermaster already."
 }

@@ -8,6 +8,7 @@ import ./dispatch { Guide }
 import ./plan { Offset, Plan }
 import ./prices { first_capacity, first_herd_size }
 import ./progress { Haul }
+import ./quartermaster { Quartermaster }
 import ./road { Gap }
 import ./sieve
 
@@ -18,8 +19,9 @@ pub type Order =
   | toggle_depot(Offset)
   | assign_camel(Offset)
   | release_camel(Offset)
+  | hire
 
-pub type Refusal = too_few_coins | no_spare_camel | no_camel_on_route
+pub type Refusal = too_few_coins | no_spare_camel | no_camel_on_route | already_hired
 
 // The crossing of a gap that was wider than all of those before it.
 pub data Record {
@@ -39,6 +41,7 @@ pub type Expedition {
   pub readonly wells_reached: Size = 1,
   pub readonly coins: Size = 0,
   pub readonly log: List<Record> = [],
+  pub readonly quartermaster: Quartermaster? = none,
 }
   claim 1 <= @crossing.camels.size <= @plan.routes.size
   claim if @guide.leading is some(led) { led < @crossing.camels.size }
@@ -259,6 +262,11 @@ pub fn Expedition.obey(edit self, order: Order) {
     }
     :assign_camel(mile) => if not @plan.assign_camel(mile) { fail Refusal.no_spare_camel }
     :release_camel(mile) => if not @plan.release_camel(mile) { fail Refusal.no_camel_on_route }
+    :hire => {
+      if @quartermaster is not none { fail Refusal.already_hired }
+      @pay(prices.of_quartermaster)
+      @quartermaster = Quartermaster {}
+    }
   }
 }
 

@@ -14,12 +14,17 @@ const columns = [
   ui.TableColumn { title: "Hours", align: :right },
 ]
 
-pub fn show_latest(log: [Record]) {
-  ui.panel(title, height: :fill, padding: (1, 0), () => ui.with_size((room, rows) => {
-    for record in log.last_items(rows) {
-      ui.label(describe(record, detail_for(describe(record, :exact), room)))
-    }
-  }))
+// `footer` is drawn on the panel's bottom border, so that it takes no row from the log.
+pub fn show_latest(log: [Record], footer: fn()) {
+  ui.panel(title, height: :fill, padding: (1, 0), () => {
+    ui.with_size((room, rows) => {
+      for record in log.last_items(rows) {
+        ui.label(describe(record, detail_for(describe(record, :exact), room)))
+      }
+    })
+
+    ui.overlay(:below, footer)
+  })
 }
 
 fn describe(record: Record, detail: Detail) -> Text {

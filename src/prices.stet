@@ -7,6 +7,8 @@ pub const first_capacity = 8
 // How much more each camel can carry on the next size of saddle.
 pub const jars_per_saddle = 2
 
+pub const of_quartermaster = 5000
+
 // A price is none once it's more than any purse could hold.
 pub fn of_camel(herd_size: Size) -> Size? {
   after_rises(80, rises: herd_size - first_herd_size, percent: 50)

@@ -90,6 +90,7 @@ const first_release_file: [u8] = embed "golden/first_release.json"
 test "a file that the first release saved is still read, and plays on" {
   var resumed = json.decode_saved<Saved>(first_release_file).expedition
   expect resumed.crossing.gap.start == 619 and resumed.plan.routes == [2, 2, 4, none]
+  expect resumed.quartermaster is none
   while resumed.crossing.gap.start <= 887 { resumed.pass_hour() }
   expect resumed.log.map(record => record.gap.start) == [2, 3, 7, 23, 89, 113, 523, 887]
 }

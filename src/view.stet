@@ -44,11 +44,12 @@ pub fn show(edit app: App, now: Moment) {
 
   status_line(edit app)
   plan_panel.show(edit app)
-  log_view.show_latest(app.expedition.log)
+  log_view.show_latest(app.expedition.log, footer: () => quartermaster_line(app.expedition))
   shop(app.expedition)
 
   if ui.is_pressed(:char('c')) { app.give(:buy_camel) }
   if ui.is_pressed(:char('s')) { app.give(:buy_saddles) }
+  if ui.is_pressed(:char('h')) { app.give(:hire) }
   if ui.is_pressed(:char('+')) or ui.is_pressed(:char('=')) { app.timekeeper.speed_up() }
   if ui.is_pressed(:char('-')) { app.timekeeper.slow_down() }
   if ui.is_pressed(:char('p')) { app.timekeeper.is_paused = not app.timekeeper.is_paused }
@@ -126,8 +127,9 @@ fn shop_runs(expedition: Expedition, detail: Detail) -> List<Run> {
   capacity = expedition.crossing.capacity
   saddles = "saddles, {capacity}→{capacity + prices.jars_per_saddle} jars"
   [
-    Run { text: " {detail.write(coins)} coins", style: highlight },
+    Run { text: " {detail.write(coins)} coins ", style: highlight },
     offer('c', "camel", expedition.camel_price(), coins, detail),
+    Run { text: " " },
     offer('s', saddles, expedition.saddle_price(), coins, detail),
   ]
 }
@@ -135,7 +137,26 @@ fn shop_runs(expedition: Expedition, detail: Detail) -> List<Run> {
 fn offer(key: Char, item: Str, price: Size?, coins: Size, detail: Detail) -> Run {
   cost = price else return Run { text: "" }
   style = if cost <= coins { Style { color: :green, bold: true } } else { Style {} }
-  Run { text: "  [{key}] {item}: {detail.write(cost)}", style }
+  Run { text: " [{key}] {item}: {detail.write(cost)}", style }
+}
+
+fn quartermaster_line(expedition: Expedition) {
+  runs: List<Run> = if expedition.quartermaster is some(hired) {
+    [
+      Run { text: " Quartermaster:" },
+      duty('b', "buying", hired.is_buying),
+      duty('d', "drafting", hired.is_drafting),
+    ]
+  } else {
+    [offer('h', "quartermaster", prices.of_quartermaster, expedition.coins, :exact)]
+  }
+
+  ui.styled_text(runs + [Run { text: " " }], wraps: false)
+}
+
+fn duty(key: Char, name: Str, is_on: Bool) -> Run {
+  if is_on { return Run { text: "  [{key}] {name} on", style: highlight } }
+  Run { text: "  [{key}] {name} off" }
 }
 
 fn help_dialog(edit app: App) {

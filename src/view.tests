@@ -245,3 +245,39 @@ test "nothing is cut off at 80 by 24, however large the figures grow" {
   var player = late_player(well, capacity: each(8, 36, 60), figure)
   expect not player.screen().contains("…")
 }
+
+// A paused game that has just reached mile 113, with 3 camels, loads of 8 and no plan.
+fn player_with(coins: Int) -> Player {
+  var player = player_at(113)
+  file = json.encode(player.app.to_saved()).replace(`"coins":333`, `"coins":` + "{coins}")
+  player.app = App.resume(json.decode_saved<Saved>(file), start)
+  _ = player.press("p")
+  player
+}
+
+fn Player.expect_refusal(edit self, key: Str, reason: Str) {
+  before = @app.to_saved()
+  expect @press(key).contains(reason) and @app.to_saved() == before
+}
+
+test "h hires a quartermaster once, with both duties off" {
+  var player = player_with(4999)
+  expect player.screen().contains("[h] quartermaster: 5,000")
+  player.expect_refusal("h", "can't afford")
+
+  player = player_with(5012)
+  screen = player.press("h")
+  expect screen.contains(" 12 coins") and not screen.contains("5,000")
+  expect screen.contains("[b] buying off  [d] drafting off")
+  player.expect_refusal("h", "You have a quartermaster already.")
+
+  player = player_with(10_000)
+  _ = player.press("h")
+  player.expect_refusal("h", "You have a quartermaster already.")
+}
+
+test "the quartermaster takes no row from the log" {
+  var player = player_with(5012)
+  screen = player.press(each("", "h"))
+  for well in [7, 23, 89] { expect screen.contains("from mile {well}: ") }
+}
