@@ -121,4 +121,5 @@ table explain(refusal: Refusal) -> Str {
   :no_spare_camel    => "No camel is spare. Buy one, or take one off another route."
   :no_camel_on_route => "No camel shuttles to this mile."
   :already_hired     => "You have a quartermaster already."
+  :not_hired         => "You have no quartermaster. Press h to hire one."
 }

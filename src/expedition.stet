@@ -6,7 +6,7 @@ import json { Json }
 import ./crossing { Crossing }
 import ./dispatch { Guide }
 import ./plan { Offset, Plan }
-import ./prices { first_capacity, first_herd_size }
+import ./prices { Purchase, first_capacity, first_herd_size }
 import ./progress { Haul }
 import ./quartermaster { Quartermaster }
 import ./road { Gap }
@@ -20,8 +20,9 @@ pub type Order =
   | assign_camel(Offset)
   | release_camel(Offset)
   | hire
+  | toggle_buying
 
-pub type Refusal = too_few_coins | no_spare_camel | no_camel_on_route | already_hired
+pub type Refusal = too_few_coins | no_spare_camel | no_camel_on_route | already_hired | not_hired
 
 // The crossing of a gap that was wider than all of those before it.
 pub data Record {
@@ -131,7 +132,8 @@ pub fn Expedition.pass_hour(edit self) {
   spec herd = (old @crossing).camels
   spec is_record = (old @log).all(record => record.gap.width < gap.width)
   spec drunk = (old @crossing).drunk + herd.count(camel => not camel.is_resting())
-  claim @hour == old @hour + 1 and @plan == old @plan
+  claim @hour == old @hour + 1
+  claim @plan == old @plan or (@crossing.gap != gap and (old self).is_buying())
 
   // It stays in its gap or moves on to the very next one.
   claim @crossing.gap == gap or @crossing.gap.start == gap.start + gap.width
@@ -184,10 +186,15 @@ pub fn Expedition.pass_hour(edit self) {
 
     // Each camel's salt sells for a coin a mile.
     @coins += @crossing.camels.size * @crossing.gap.width
-    @guide = Guide.for_capacity(@crossing.capacity)
     @crossing = camp_before(@crossing.gap.next(), @crossing.capacity, @plan)
     @camped_at = @hour
     @wells_reached += 1
+    if @quartermaster is some(hired) {
+      purchase = hired.choose_purchase(@coins, @plan.herd_size(), @crossing.capacity)
+      buy(purchase, edit @coins, edit @plan, edit @crossing)
+    }
+
+    @guide = Guide.for_capacity(@crossing.capacity)
   }
 
   dispatch.send_camels(edit @crossing, @plan, edit @guide)
@@ -233,6 +240,8 @@ fn log_entry(crossing: Crossing, hours: Size) -> Record {
 pub fn Expedition.camel_price(self) -> Size? { prices.of_camel(@plan.herd_size()) }
 pub fn Expedition.saddle_price(self) -> Size? { prices.of_saddles(@crossing.capacity) }
 
+pub fn Expedition.is_buying(self) -> Bool { @quartermaster?.is_buying else false }
+
 pub fn Expedition.obey(edit self, order: Order) {
   // A refused order costs nothing, and no order touches the log or the jars in the sand.
   claim if fails { identical(self, old self) }
@@ -246,17 +255,8 @@ pub fn Expedition.obey(edit self, order: Order) {
   claim (old @crossing).camels.is_prefix_of(@crossing.camels)
 
   match order {
-    :buy_camel => {
-      @pay(@camel_price())
-      @plan.add_camel()
-
-      // If the herd has left, the new camel joins it at the next well.
-      if not @crossing.has_herd_left() { @crossing.add_camel() }
-    }
-    :buy_saddles => {
-      @pay(@saddle_price())
-      @crossing.raise_capacity(@crossing.capacity + prices.jars_per_saddle)
-    }
+    :buy_camel => @buy_now(Purchase { camels: 1, cost: @affordable(@camel_price()) })
+    :buy_saddles => @buy_now(Purchase { saddles: 1, cost: @affordable(@saddle_price()) })
     :toggle_depot(mile) => {
       if @plan.depots.has(mile) { @plan.remove_depot(mile) } else { @plan.place_depot(mile) }
     }
@@ -264,13 +264,36 @@ pub fn Expedition.obey(edit self, order: Order) {
     :release_camel(mile) => if not @plan.release_camel(mile) { fail Refusal.no_camel_on_route }
     :hire => {
       if @quartermaster is not none { fail Refusal.already_hired }
-      @pay(prices.of_quartermaster)
+      @coins -= @affordable(prices.of_quartermaster)
       @quartermaster = Quartermaster {}
+    }
+    :toggle_buying => {
+      edit hired = @quartermaster else fail Refusal.not_hired
+      hired.is_buying = not hired.is_buying
+      @buy_now(hired.choose_purchase(@coins, @plan.herd_size(), @crossing.capacity))
     }
   }
 }
 
-fn Expedition.pay(edit self, price: Size?) {
+// Returns the price, or refuses the order if the coins don't cover it.
+fn Expedition.affordable(self, price: Size?) -> Size {
   cost = price else fail Refusal.too_few_coins
-  @coins = Size.of(@coins - cost) else fail Refusal.too_few_coins
+  if cost > @coins { fail Refusal.too_few_coins }
+  cost
+}
+
+fn Expedition.buy_now(edit self, purchase: Purchase) {
+  buy(purchase, edit @coins, edit @plan, edit @crossing)
+}
+
+// This takes the expedition's parts, since at a well it runs while no camel is out.
+fn buy(purchase: Purchase, edit coins: Size, edit plan: Plan, edit crossing: Crossing) {
+  coins -= purchase.cost
+  crossing.raise_capacity(crossing.capacity + purchase.saddles * prices.jars_per_saddle)
+  for _ in 0..purchase.camels {
+    plan.add_camel()
+
+    // If the herd has left, the new camel joins it at the next well.
+    if not crossing.has_herd_left() { crossing.add_camel() }
+  }
 }

@@ -67,6 +67,32 @@ test "a route can't have more camels than the herd, or fewer than none" {
   expect expedition.obey(:assign_camel(4)) fails :no_spare_camel
 }
 
+// An expedition that's an hour short of mile 113, where it will be paid 12 coins.
+fn nearly_at_113(coins: Size, quartermaster: Quartermaster?) -> Expedition {
+  var expedition = Expedition.new()
+  for _ in 0..110 { expedition.pass_hour() }
+  Expedition { ..expedition, coins, quartermaster }
+}
+
+test "he buys with a well's coins, and the gap starts as if the herd had arrived with it all" {
+  var his = nearly_at_113(1038, Quartermaster { is_buying: true })
+  his.pass_hour()
+  expect his.coins == 0 and his.crossing.camels.size == 7 and his.guide.stride == 3
+
+  var mine = nearly_at_113(1050, none)
+  for _ in 0..4 { mine.obey(:buy_camel) }
+  mine.obey(:buy_saddles)
+  mine.pass_hour()
+  expect his.crossing == mine.crossing and his.plan == mine.plan and his.guide == mine.guide
+}
+
+test "with both duties off, he changes nothing" {
+  var his = nearly_at_113(9000, Quartermaster {}), mine = nearly_at_113(9000, none)
+  his.travel_to(600)
+  mine.travel_to(600)
+  expect Expedition { ..his, quartermaster: none } == mine
+}
+
 // Watches from outside. It sees only where the camels are and what they carry, and keeps its own
 // count of the sand and of the water that has gone.
 type Witness { sand: Map<Int, Int> = Map(), miles_walked: Int = 0 }

@@ -9,6 +9,9 @@ pub const jars_per_saddle = 2
 
 pub const of_quartermaster = 5000
 
+// Some camels and some sizes of saddle, and what they cost in all.
+pub data Purchase { camels: Size = 0, saddles: Size = 0, cost: Size = 0 }
+
 // A price is none once it's more than any purse could hold.
 pub fn of_camel(herd_size: Size) -> Size? {
   after_rises(80, rises: herd_size - first_herd_size, percent: 50)

@@ -1,6 +1,32 @@
-// The quartermaster's standing orders.
+// The quartermaster's standing orders, and what he buys.
 import json { Json }
+import ./prices { Purchase }
 
 pub data Quartermaster { is_buying: Bool = false, is_drafting: Bool = false }
 
 pub Quartermaster is Json
+
+// What he buys with these coins: the cheaper of a camel and saddles, until he can't pay for either.
+pub fn Quartermaster.choose_purchase(
+  self,
+  coins: Size,
+  herd_size: Size,
+  capacity: Size,
+) -> Purchase {
+  var purchase = Purchase {}
+  if not @is_buying { return purchase }
+  loop {
+    left = coins - purchase.cost
+    camel = prices.of_camel(herd_size + purchase.camels)
+    saddles = prices.of_saddles(capacity + purchase.saddles * prices.jars_per_saddle)
+    if saddles is some(price) and price <= min(left, camel else left) {
+      purchase.saddles += 1
+      purchase.cost += price
+    } else if camel is some(price) and price <= left {
+      purchase.camels += 1
+      purchase.cost += price
+    } else {
+      return purchase
+    }
+  }
+}

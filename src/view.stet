@@ -50,6 +50,7 @@ pub fn show(edit app: App, now: Moment) {
   if ui.is_pressed(:char('c')) { app.give(:buy_camel) }
   if ui.is_pressed(:char('s')) { app.give(:buy_saddles) }
   if ui.is_pressed(:char('h')) { app.give(:hire) }
+  if ui.is_pressed(:char('b')) { app.give(:toggle_buying) }
   if ui.is_pressed(:char('+')) or ui.is_pressed(:char('=')) { app.timekeeper.speed_up() }
   if ui.is_pressed(:char('-')) { app.timekeeper.slow_down() }
   if ui.is_pressed(:char('p')) { app.timekeeper.is_paused = not app.timekeeper.is_paused }

@@ -281,3 +281,12 @@ test "the quartermaster takes no row from the log" {
   screen = player.press(each("", "h"))
   for well in [7, 23, 89] { expect screen.contains("from mile {well}: ") }
 }
+
+test "b turns buying on, and he buys at once, even in a pause" {
+  var player = player_with(7000)
+  player.expect_refusal("b", "You have no quartermaster.")
+  screen = player.press("hb")
+  expect screen.contains("buying on") and screen.contains("8 of 8 camels spare")
+  expect screen.contains(" 540 coins") and screen.contains("saddles, 10→12 jars")
+  expect player.press("b").contains("buying off")
+}
