@@ -39,7 +39,8 @@ pub fn App.resume(saved: Saved, now: Moment) -> App {
   expedition = saved.expedition
   var timekeeper = Timekeeper.new(saved.played_to)
   timekeeper.read_clock(now)
-  var app = App { expedition, timekeeper, lookout: Lookout.new(expedition) }
+  var app = App { expedition, timekeeper, lookout: Lookout.new() }
+  app.lookout.look_ahead(expedition.search())
   if timekeeper.hours_due() > 0 {
     app.last_visit = Visit { well: expedition.crossing.gap.start, records: expedition.log.size }
   }
@@ -80,7 +81,7 @@ pub fn App.tick(edit self, now: Moment) {
     }
   }
 
-  @lookout.look_ahead(@expedition)
+  @lookout.look_ahead(@expedition.search())
 
   gap = @expedition.crossing.gap
   if @timekeeper.hours_due() == 0 and @last_visit.take() is some(visit) {
@@ -98,7 +99,7 @@ spec fn App.time_at_hour_zero(self) -> Int {
 
 // The gap on which the plan is tried. Until the next record is in sight, that's the last one.
 pub fn App.planning_gap(self) -> Gap {
-  if @lookout.next_record(@expedition) is some(gap) { return gap }
+  if @lookout.next_record(@expedition.search()) is some(gap) { return gap }
   @expedition.log.last()?.gap else @expedition.crossing.gap
 }
 

@@ -5,6 +5,7 @@ part proofs/log
 import json { Json }
 import ./crossing { Crossing }
 import ./dispatch { Guide }
+import ./lookout { Search }
 import ./plan { Offset, Plan }
 import ./prices { Purchase, first_capacity, first_herd_size }
 import ./progress { Haul }
@@ -119,7 +120,14 @@ pub fn Expedition.record_width(self) -> Size { widest_in(@log) }
 fn widest_in(log: [Record]) -> Size { log.last()?.gap.width else 0 }
 
 // A gap that's wider than this is a record, and needs depots too.
-pub fn Expedition.width_to_beat(self) -> Size { max(@record_width(), @crossing.capacity) }
+pub fn Expedition.width_to_beat(self) -> Size { @search().width }
+
+// The search for the next such gap.
+pub fn Expedition.search(self) -> Search { search_from(@crossing, @log) }
+
+fn search_from(crossing: Crossing, log: [Record]) -> Search {
+  Search { from: crossing.gap, width: max(widest_in(log), crossing.capacity) }
+}
 
 pub fn Expedition.is_at_record_gap(self) -> Bool {
   claim result == @log.all(record => record.gap.width < @crossing.gap.width)

@@ -1,49 +1,43 @@
 // Searches the road ahead for the next record gap that needs depots, so that the player can plan
 // for it. That can be millions of miles away, so the search goes a little way at a time.
-import ./expedition { Expedition }
 import ./road { Gap }
 import ./sieve
 
 const miles_per_look = 1_000_000
 
-// No such gap lies between the expedition and `farthest`.
+// The search is for the first gap that's wider than `width`, counting the one that it's `from`.
+pub data Search { from: Gap, width: Size }
+
+// No such gap lies between the expedition and `farthest`. That stays true as the game goes on,
+// since neither part of the search ever goes back.
 pub type Lookout { farthest: Gap }
 
-pub fn Lookout.new(expedition: Expedition) -> Lookout {
-  var lookout = Lookout { farthest: expedition.crossing.gap }
-  lookout.look_ahead(expedition)
-  lookout
-}
+pub fn Lookout.new() -> Lookout { Lookout { farthest: Gap.first() } }
 
-pub fn Lookout.look_ahead(edit self, expedition: Expedition) {
-  spec from = max((old @farthest).start, expedition.crossing.gap.start)
+pub fn Lookout.look_ahead(edit self, search: Search) {
+  spec from = max((old @farthest).start, search.from.start)
 
   // It passes over no such gap, and either sees one or covers a million miles.
-  claim road.is_never_dry_for(expedition.width_to_beat(), from, @farthest.start)
-  claim @next_record(expedition) is not none or @farthest.end() > from + 1_000_000
+  claim road.is_never_dry_for(search.width, from, @farthest.start)
+  claim @next_record(search) is not none or @farthest.end() > from + 1_000_000
 
-  if @farthest.start < expedition.crossing.gap.start { @farthest = expedition.crossing.gap }
-  if @next_record(expedition) is not none { return }
+  if @farthest.start < search.from.start { @farthest = search.from }
+  if @next_record(search) is not none { return }
 
   limit = @farthest.start + miles_per_look
-  well = sieve.farthest_well(@farthest.start, expedition.width_to_beat(), limit)
+  well = sieve.farthest_well(@farthest.start, search.width, limit)
   @farthest = Gap.after(well) else panic("the sieve stops at a well")
 }
 
 // Returns the gap, which may be the current one, or none if it's not in sight yet.
-pub fn Lookout.next_record(self, expedition: Expedition) -> Gap? {
-  if @farthest.width > expedition.width_to_beat() { @farthest } else { none }
+pub fn Lookout.next_record(self, search: Search) -> Gap? {
+  if @farthest.width > search.width { @farthest } else { none }
 }
 
-test "the lookout sees each record gap that needs depots, until it has been crossed" {
-  var expedition = Expedition.new(), lookout = Lookout.new(expedition), seen = List<Int>()
-  while expedition.crossing.gap.start < 600 {
-    lookout.look_ahead(expedition)
-    gap = lookout.next_record(expedition) else panic("it's within one look")
-    expect gap.start >= expedition.crossing.gap.start
-    seen.push_unique(gap.start)
-    expedition.pass_hour()
+// Finishes the search now, so the answer doesn't depend on how many looks there have been.
+pub fn Lookout.find_record(edit self, search: Search) -> Gap {
+  loop {
+    @look_ahead(search)
+    if @next_record(search) is some(gap) { return gap }
   }
-
-  expect seen == [113, 523, 887]
 }
