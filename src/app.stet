@@ -72,7 +72,7 @@ pub fn App.tick(edit self, now: Moment) {
     }
 
     if @timekeeper.take_hours(1) == 0 { break }
-    @expedition.pass_hour()
+    @expedition.pass_hour(edit @lookout)
 
     // A record gap that needs depots is worth watching, and planning for.
     has_just_camped = @expedition.camped_at == @expedition.hour
@@ -113,8 +113,20 @@ pub fn App.move_cursor(edit self, miles: Int) { @cursor = (@cursor + miles).clam
 pub fn App.move_cursor_to(edit self, mile: Offset) { @cursor = mile }
 
 pub fn App.give(edit self, order: Order) {
+  plan_before = @expedition.plan
   @notice.clear()
-  @expedition.obey(order) catch refusal { @notice = explain(refusal) }
+  @expedition.obey(order, edit @lookout) catch refusal {
+    @notice = explain(refusal)
+    return
+  }
+
+  if order is :toggle_drafting and @expedition.is_drafting() {
+    @notice = if @expedition.plan == plan_before {
+      "The quartermaster kept the plan, as he has none better."
+    } else {
+      "The quartermaster changed the plan."
+    }
+  }
 }
 
 table explain(refusal: Refusal) -> Str {

@@ -1,10 +1,18 @@
 // How the quartermaster works out a plan for a gap.
+import ./crossing { Crossing }
+import ./dispatch { Guide }
 import ./forecast { Forecast }
 import ./plan { Offset, Plan }
 import ./road { Gap }
 
 // The gap that a plan is tried on, and the loads and the guide that it would have there.
 pub data Trial { gap: Gap, capacity: Size, stride: Offset }
+
+// In the gap that the herd is in, the guide keeps the stride that it had on arrival.
+pub fn Trial.new(gap: Gap, crossing: Crossing, guide: Guide) -> Trial {
+  guide_there = if gap == crossing.gap { guide } else { Guide.for_capacity(crossing.capacity) }
+  Trial { gap, capacity: crossing.capacity, stride: guide_there.stride }
+}
 
 pub fn Trial.forecast(self, plan: Plan) -> Forecast {
   forecast.of_plan(plan, @gap, @capacity, @stride)

@@ -5,7 +5,8 @@ part proofs/log
 import json { Json }
 import ./crossing { Crossing }
 import ./dispatch { Guide }
-import ./lookout { Search }
+import ./draft { Trial }
+import ./lookout { Lookout, Search }
 import ./plan { Offset, Plan }
 import ./prices { Purchase, first_capacity, first_herd_size }
 import ./progress { Haul }
@@ -22,6 +23,7 @@ pub type Order =
   | release_camel(Offset)
   | hire
   | toggle_buying
+  | toggle_drafting
 
 pub type Refusal = too_few_coins | no_spare_camel | no_camel_on_route | already_hired | not_hired
 
@@ -135,13 +137,15 @@ pub fn Expedition.is_at_record_gap(self) -> Bool {
   @crossing.gap.width > @record_width()
 }
 
-pub fn Expedition.pass_hour(edit self) {
+// The lookout only saves the quartermaster from searching the same road twice.
+pub fn Expedition.pass_hour(edit self, edit lookout: Lookout) {
   spec gap = (old @crossing).gap
   spec herd = (old @crossing).camels
   spec is_record = (old @log).all(record => record.gap.width < gap.width)
   spec drunk = (old @crossing).drunk + herd.count(camel => not camel.is_resting())
   claim @hour == old @hour + 1
-  claim @plan == old @plan or (@crossing.gap != gap and (old self).is_buying())
+  claim @plan == old @plan
+    or (@crossing.gap != gap and ((old self).is_buying() or (old self).is_drafting()))
 
   // It stays in its gap or moves on to the very next one.
   claim @crossing.gap == gap or @crossing.gap.start == gap.start + gap.width
@@ -190,6 +194,7 @@ pub fn Expedition.pass_hour(edit self) {
   @hour += 1
   @crossing.pass_hour()
   if @crossing.is_finished() {
+    was_planned_for = @crossing.gap.width > search_from(@crossing, @log).width
     if @crossing.gap.width > widest_in(@log) { @log.push(log_entry(@crossing, @hour - @camped_at)) }
 
     // Each camel's salt sells for a coin a mile.
@@ -197,12 +202,19 @@ pub fn Expedition.pass_hour(edit self) {
     @crossing = camp_before(@crossing.gap.next(), @crossing.capacity, @plan)
     @camped_at = @hour
     @wells_reached += 1
+
+    var purchase = Purchase {}
     if @quartermaster is some(hired) {
       purchase = hired.choose_purchase(@coins, @plan.herd_size(), @crossing.capacity)
       buy(purchase, edit @coins, edit @plan, edit @crossing)
     }
 
     @guide = Guide.for_capacity(@crossing.capacity)
+
+    // With the same herd, saddles and gap to plan for as last time, he'd only keep the plan again.
+    if was_planned_for or purchase.cost > 0 {
+      redraft(@quartermaster, edit @plan, @crossing, @guide, @log, edit lookout)
+    }
   }
 
   dispatch.send_camels(edit @crossing, @plan, edit @guide)
@@ -219,6 +231,7 @@ pub fn Expedition.finish_gap(edit self) {
   claim @crossing.gap.start == (old @crossing).gap.start + (old @crossing).gap.width
 
   gap = @crossing.gap
+  var lookout = Lookout.new()
   while @crossing.gap == gap {
     decreases (
       if @crossing.gap == gap { 1 } else { 0 },
@@ -226,7 +239,7 @@ pub fn Expedition.finish_gap(edit self) {
       @crossing.jars_set_aside(),
     )
 
-    @pass_hour()
+    @pass_hour(edit lookout)
   }
 }
 
@@ -249,8 +262,9 @@ pub fn Expedition.camel_price(self) -> Size? { prices.of_camel(@plan.herd_size()
 pub fn Expedition.saddle_price(self) -> Size? { prices.of_saddles(@crossing.capacity) }
 
 pub fn Expedition.is_buying(self) -> Bool { @quartermaster?.is_buying else false }
+pub fn Expedition.is_drafting(self) -> Bool { @quartermaster?.is_drafting else false }
 
-pub fn Expedition.obey(edit self, order: Order) {
+pub fn Expedition.obey(edit self, order: Order, edit lookout: Lookout) {
   // A refused order costs nothing, and no order touches the log or the jars in the sand.
   claim if fails { identical(self, old self) }
   claim @log == old @log and @crossing.piles == (old @crossing).piles
@@ -263,8 +277,9 @@ pub fn Expedition.obey(edit self, order: Order) {
   claim (old @crossing).camels.is_prefix_of(@crossing.camels)
 
   match order {
-    :buy_camel => @buy_now(Purchase { camels: 1, cost: @affordable(@camel_price()) })
-    :buy_saddles => @buy_now(Purchase { saddles: 1, cost: @affordable(@saddle_price()) })
+    :buy_camel => @buy_now(Purchase { camels: 1, cost: @affordable(@camel_price()) }, edit lookout)
+    :buy_saddles =>
+      @buy_now(Purchase { saddles: 1, cost: @affordable(@saddle_price()) }, edit lookout)
     :toggle_depot(mile) => {
       if @plan.depots.has(mile) { @plan.remove_depot(mile) } else { @plan.place_depot(mile) }
     }
@@ -278,7 +293,13 @@ pub fn Expedition.obey(edit self, order: Order) {
     :toggle_buying => {
       edit hired = @quartermaster else fail Refusal.not_hired
       hired.is_buying = not hired.is_buying
-      @buy_now(hired.choose_purchase(@coins, @plan.herd_size(), @crossing.capacity))
+      purchase = hired.choose_purchase(@coins, @plan.herd_size(), @crossing.capacity)
+      if purchase.cost > 0 { @buy_now(purchase, edit lookout) }
+    }
+    :toggle_drafting => {
+      edit hired = @quartermaster else fail Refusal.not_hired
+      hired.is_drafting = not hired.is_drafting
+      redraft(@quartermaster, edit @plan, @crossing, @guide, @log, edit lookout)
     }
   }
 }
@@ -290,11 +311,12 @@ fn Expedition.affordable(self, price: Size?) -> Size {
   cost
 }
 
-fn Expedition.buy_now(edit self, purchase: Purchase) {
+fn Expedition.buy_now(edit self, purchase: Purchase, edit lookout: Lookout) {
   buy(purchase, edit @coins, edit @plan, edit @crossing)
+  redraft(@quartermaster, edit @plan, @crossing, @guide, @log, edit lookout)
 }
 
-// This takes the expedition's parts, since at a well it runs while no camel is out.
+// This and `redraft` take the expedition's parts, since at a well they run while no camel is out.
 fn buy(purchase: Purchase, edit coins: Size, edit plan: Plan, edit crossing: Crossing) {
   coins -= purchase.cost
   crossing.raise_capacity(crossing.capacity + purchase.saddles * prices.jars_per_saddle)
@@ -304,4 +326,19 @@ fn buy(purchase: Purchase, edit coins: Size, edit plan: Plan, edit crossing: Cro
     // If the herd has left, the new camel joins it at the next well.
     if not crossing.has_herd_left() { crossing.add_camel() }
   }
+}
+
+// If drafting is on, the quartermaster plans for the next record gap that needs depots.
+fn redraft(
+  quartermaster: Quartermaster?,
+  edit plan: Plan,
+  crossing: Crossing,
+  guide: Guide,
+  log: [Record],
+  edit lookout: Lookout,
+) {
+  hired = quartermaster else return
+  if not hired.is_drafting { return }
+  gap = lookout.find_record(search_from(crossing, log))
+  plan = draft.improve(plan, Trial.new(gap, crossing, guide)) else return
 }

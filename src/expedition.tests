@@ -1,5 +1,6 @@
 import json
 import random
+import ./helpers { obey, pass_hour }
 
 fn Expedition.travel_to(edit self, mile: Int) {
   while @crossing.gap.start < mile { @finish_gap() }
@@ -39,11 +40,11 @@ test "each camel earns a coin a mile, which buys camels and saddles" {
   var expedition = Expedition.new()
   expedition.travel_to(23)
   expect expedition.coins == 3 * 21
-  expect expedition.obey(:buy_camel) fails :too_few_coins
+  expect obey(edit expedition, :buy_camel) fails :too_few_coins
 
   expedition.travel_to(211)
-  expedition.obey(:buy_saddles)
-  expedition.obey(:buy_camel)
+  obey(edit expedition, :buy_saddles)
+  obey(edit expedition, :buy_camel)
   expect expedition.coins == 3 * 209 - 400 - 80
   expect expedition.crossing.capacity == 10 and expedition.plan.herd_size() == 4
 }
@@ -51,39 +52,52 @@ test "each camel earns a coin a mile, which buys camels and saddles" {
 test "a new camel joins at once if the herd is in camp, and otherwise at the next well" {
   var expedition = Expedition.new()
   expedition.travel_to(109)
-  expedition.obey(:buy_camel)
+  obey(edit expedition, :buy_camel)
   expect expedition.crossing.camels.size == 3
 
   expedition.travel_to(113)
   expect expedition.crossing.camels.size == 4
-  expedition.obey(:buy_camel)
+  obey(edit expedition, :buy_camel)
   expect expedition.crossing.camels.size == 5
 }
 
 test "a route can't have more camels than the herd, or fewer than none" {
   var expedition = Expedition.new()
-  expect expedition.obey(:release_camel(2)) fails :no_camel_on_route
-  for _ in 0..3 { expedition.obey(:assign_camel(2)) }
-  expect expedition.obey(:assign_camel(4)) fails :no_spare_camel
+  expect obey(edit expedition, :release_camel(2)) fails :no_camel_on_route
+  for _ in 0..3 { obey(edit expedition, :assign_camel(2)) }
+  expect obey(edit expedition, :assign_camel(4)) fails :no_spare_camel
 }
 
 // An expedition that's an hour short of mile 113, where it will be paid 12 coins.
 fn nearly_at_113(coins: Size, quartermaster: Quartermaster?) -> Expedition {
   var expedition = Expedition.new()
-  for _ in 0..110 { expedition.pass_hour() }
+  for _ in 0..110 { pass_hour(edit expedition) }
   Expedition { ..expedition, coins, quartermaster }
 }
 
 test "he buys with a well's coins, and the gap starts as if the herd had arrived with it all" {
   var his = nearly_at_113(1038, Quartermaster { is_buying: true })
-  his.pass_hour()
+  pass_hour(edit his)
   expect his.coins == 0 and his.crossing.camels.size == 7 and his.guide.stride == 3
 
   var mine = nearly_at_113(1050, none)
-  for _ in 0..4 { mine.obey(:buy_camel) }
-  mine.obey(:buy_saddles)
-  mine.pass_hour()
+  for _ in 0..4 { obey(edit mine, :buy_camel) }
+  obey(edit mine, :buy_saddles)
+  pass_hour(edit mine)
   expect his.crossing == mine.crossing and his.plan == mine.plan and his.guide == mine.guide
+}
+
+test "he drafts for the next record in the hour that the herd has crossed this one" {
+  var expedition = nearly_at_113(0, Quartermaster {})
+  obey(edit expedition, :toggle_drafting)
+  first_draft = expedition.plan
+  while expedition.crossing.gap.start < 127 {
+    expect expedition.plan == first_draft
+    pass_hour(edit expedition)
+  }
+
+  next = Trial { gap: gap_after(523), capacity: 8, stride: 2 }
+  expect expedition.plan == draft.improve(first_draft, next)
 }
 
 test "with both duties off, he changes nothing" {
@@ -100,7 +114,7 @@ type Witness { sand: Map<Int, Int> = Map(), miles_walked: Int = 0 }
 fn Witness.watch_hour(edit self, edit expedition: Expedition) {
   before = copy expedition.crossing
   is_record = expedition.is_at_record_gap()
-  expedition.pass_hour()
+  pass_hour(edit expedition)
   expect before.camels.any(walker => not walker.is_resting())
 
   has_arrived = expedition.crossing.gap != before.gap
@@ -153,7 +167,7 @@ test "whatever is ordered, and whenever, nobody goes thirsty and the herd gets a
       :release(mile) => :release_camel(mile)
     }
 
-    expedition.obey(order) catch Refusal(_) {}
+    obey(edit expedition, order) catch Refusal(_) {}
   }
 
   while expedition.crossing.gap.start < 127 { witness.watch_hour(edit expedition) }
@@ -209,7 +223,7 @@ fn Expedition.meddle(edit self, edit rng: random.Rng) {
   }
 
   herd = copy @crossing.camels
-  @obey(order) catch Refusal(_) {}
+  obey(edit self, order) catch Refusal(_) {}
   expect @crossing.camels[..herd.size] == herd
 }
 

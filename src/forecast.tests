@@ -1,4 +1,5 @@
 import ./expedition { Expedition }
+import ./helpers { obey, pass_hour }
 
 fn plan_of(routes: [Offset]) -> Plan {
   var plan = Plan.new()
@@ -38,9 +39,9 @@ test "the jars are exactly those that the log records, and the hours are no more
   depots: List<Near>,
 ) {
   var actual = Expedition.new()
-  for mile in depots { actual.obey(:toggle_depot(mile)) }
-  for mile in routes { actual.obey(:assign_camel(mile)) }
-  while actual.crossing.gap.start < 127 { actual.pass_hour() }
+  for mile in depots { obey(edit actual, :toggle_depot(mile)) }
+  for mile in routes { obey(edit actual, :assign_camel(mile)) }
+  while actual.crossing.gap.start < 127 { pass_hour(edit actual) }
   for record in actual.log {
     forecast = of_plan(actual.plan, record.gap, 8, stride: 2)
     expect record.jars_spent == forecast.jars and record.hours >= forecast.min_hours

@@ -7,7 +7,7 @@ test "the lookout sees each record gap that needs depots, until it has been cros
     gap = lookout.next_record(expedition.search()) else panic("it's within one look")
     expect gap.start >= expedition.crossing.gap.start
     seen.push_unique(gap.start)
-    expedition.pass_hour()
+    expedition.pass_hour(edit lookout)
   }
 
   expect seen == [113, 523, 887]

@@ -3,7 +3,7 @@
 import extra/term_ui as ui
 import extra/tui { Frame, Style }
 import ./app { App }
-import ./dispatch { Guide }
+import ./draft { Trial }
 import ./figures { short }
 import ./forecast { Forecast, Workload }
 import ./plan { Offset, Plan }
@@ -16,15 +16,9 @@ const muted = Style { dim: true }
 pub fn show(edit app: App) {
   expedition = app.expedition
   gap = app.planning_gap()
-  capacity = expedition.crossing.capacity
-  guide = if gap == expedition.crossing.gap {
-    expedition.guide
-  } else {
-    Guide.for_capacity(capacity)
-  }
-
-  planned = forecast.of_plan(expedition.plan, gap, capacity, guide.stride)
-  unplanned = forecast.of_plan(expedition.plan.without_depots(), gap, capacity, guide.stride)
+  trial = Trial.new(gap, expedition.crossing, expedition.guide)
+  planned = trial.forecast(expedition.plan)
+  unplanned = trial.forecast(expedition.plan.without_depots())
 
   title = "Plan, tried on the {gap.width}-mile gap at mile {gap.start.with_commas()}"
   ui.panel(title, padding: (1, 0), () => {

@@ -1,8 +1,10 @@
+import ./helpers { obey, pass_hour }
+
 // Three hours into the gap after mile 113, when jars are in the sand and the guide is out.
 fn in_mid_crossing() -> Saved {
   var busy = Expedition.new()
-  for _ in 0..2 { busy.obey(:assign_camel(2)) }
-  for _ in 0..111 + 3 { busy.pass_hour() }
+  for _ in 0..2 { obey(edit busy, :assign_camel(2)) }
+  for _ in 0..111 + 3 { pass_hour(edit busy) }
   Saved { played_to: Moment.from_ms(1_800_000_000_000), expedition: busy }
 }
 
@@ -10,7 +12,7 @@ test "an expedition reads back as it was, at every hour of a crossing" {
   var original = in_mid_crossing()
   for _ in 0..100 {
     expect json.decode_saved<Saved>(json.encode(original)) == original
-    original.expedition.pass_hour()
+    pass_hour(edit original.expedition)
   }
 }
 
@@ -68,7 +70,7 @@ test "the same file with its herd together is read, and gets to the far well" {
   camels: List<Str> =
     each([at_near_well, at_near_well, nearly_home], [at_far_well, nearly_over], [nearly_over])
   var resumed = json.decode_saved<Saved>(file_with_herd(camels)).expedition
-  for _ in 0..102 { resumed.pass_hour() }
+  for _ in 0..102 { pass_hour(edit resumed) }
   expect resumed.crossing.gap.start >= 127
 }
 
@@ -91,6 +93,6 @@ test "a file that the first release saved is still read, and plays on" {
   var resumed = json.decode_saved<Saved>(first_release_file).expedition
   expect resumed.crossing.gap.start == 619 and resumed.plan.routes == [2, 2, 4, none]
   expect resumed.quartermaster is none
-  while resumed.crossing.gap.start <= 887 { resumed.pass_hour() }
+  while resumed.crossing.gap.start <= 887 { pass_hour(edit resumed) }
   expect resumed.log.map(record => record.gap.start) == [2, 3, 7, 23, 89, 113, 523, 887]
 }

@@ -1,9 +1,11 @@
+import ./helpers { obey, pass_hour }
+
 // The picture, as text, some hours after the caravan reached this well.
 fn picture(well: Int, hours: Int, progress: F64 = 0.0) -> List<Text> {
   var expedition = Expedition.new(), frame = Frame.new((80, 8))
-  for mile in [2, 2, 4] { expedition.obey(:assign_camel(mile)) }
-  while expedition.crossing.gap.start < well { expedition.pass_hour() }
-  for _ in 0..hours { expedition.pass_hour() }
+  for mile in [2, 2, 4] { obey(edit expedition, :assign_camel(mile)) }
+  while expedition.crossing.gap.start < well { pass_hour(edit expedition) }
+  for _ in 0..hours { pass_hour(edit expedition) }
   draw(edit frame, expedition, progress)
   frame.text().lines().map(line => "{line}")
 }

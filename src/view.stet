@@ -51,6 +51,7 @@ pub fn show(edit app: App, now: Moment) {
   if ui.is_pressed(:char('s')) { app.give(:buy_saddles) }
   if ui.is_pressed(:char('h')) { app.give(:hire) }
   if ui.is_pressed(:char('b')) { app.give(:toggle_buying) }
+  if ui.is_pressed(:char('d')) { app.give(:toggle_drafting) }
   if ui.is_pressed(:char('+')) or ui.is_pressed(:char('=')) { app.timekeeper.speed_up() }
   if ui.is_pressed(:char('-')) { app.timekeeper.slow_down() }
   if ui.is_pressed(:char('p')) { app.timekeeper.is_paused = not app.timekeeper.is_paused }

@@ -2,6 +2,7 @@
 import json
 import extra/tui { Frame }
 import ./forecast
+import ./helpers { pass_hour }
 import ./road { Gap }
 import ./saved { Saved }
 
@@ -17,7 +18,7 @@ type Player { app: App, session: ui.Session, now: Moment }
 // A player whose expedition has just reached the first well at or past this mile.
 fn player_at(mile: Int, absence: Duration = 0s) -> Player {
   var travelled = Expedition.new()
-  while travelled.crossing.gap.start < mile { travelled.pass_hour() }
+  while travelled.crossing.gap.start < mile { pass_hour(edit travelled) }
   app = App.resume(Saved { played_to: start, expedition: travelled }, start + absence)
   var player = Player { app, now: start + absence, session: ui.Session.new((80, 24)) }
   _ = player.frame()
@@ -289,4 +290,47 @@ test "b turns buying on, and he buys at once, even in a pause" {
   expect screen.contains("buying on") and screen.contains("8 of 8 camels spare")
   expect screen.contains(" 540 coins") and screen.contains("saddles, 10→12 jars")
   expect player.press("b").contains("buying off")
+}
+
+test "d turns drafting on, and he changes the plan at once" {
+  var player = player_with(5012)
+  player.expect_refusal("d", "You have no quartermaster.")
+  screen = player.press("hd")
+  expect screen.contains("changed the plan") and screen.contains("drafting on")
+  expect plan_row(screen, "mile") == "▲1 ▲2 ▲3 ▲4 ▲5 ▲6 (≈)"
+  expect plan_row(screen, "camels") == "guide 1 1 1 guide guide"
+  expect screen.contains("128 jars, 44+ h")
+
+  drafted = player.app.expedition.plan
+  expect player.press("d").contains("drafting off") and player.app.expedition.plan == drafted
+}
+
+// Places depots at miles 1, 2, 4 and 6, with two camels on the route to 4 and one on that to 6.
+const good_plan_keys = "{left} {right} {right}{right}{up}{up}{right}{right}{up}"
+
+test "he keeps a plan that's better than his draft" {
+  var player = player_with(5012)
+  expect player.press(good_plan_keys).contains("128 jars, 38+ h")
+  mine = player.app.expedition.plan
+  screen = player.press("hd")
+  expect screen.contains("kept the plan") and screen.contains("drafting on")
+  expect player.app.expedition.plan == mine
+}
+
+test "he drafts once, after all of his buying" {
+  var player = player_with(7000)
+  screen = player.press("{up}{up}{right}{right}{up}hdb")
+  expect screen.contains(" 540 coins") and screen.contains("saddles, 10→12 jars")
+  expect plan_row(screen, "mile") == "▲2 ▲4 (≈)" and plan_row(screen, "camels") == "5 3"
+  expect screen.contains("160 jars, 22+ h") and screen.contains("0 of 8 camels spare")
+}
+
+test "he drafts after each purchase of mine" {
+  var player = player_with(7000)
+  expect player.press("hdc").contains("0 of 4 camels spare")
+  expect plan_row(player.press("cccs"), "camels") == "4 3"
+
+  // A draft with one more camel is no better, so that camel stays spare.
+  screen = player.press("c")
+  expect screen.contains("160 jars, 22+ h") and screen.contains("1 of 8 camels spare")
 }
