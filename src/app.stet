@@ -114,17 +114,22 @@ pub fn App.move_cursor_to(edit self, mile: Offset) { @cursor = mile }
 
 pub fn App.give(edit self, order: Order) {
   plan_before = @expedition.plan
+  was_drafting = @expedition.is_drafting()
   @notice.clear()
   @expedition.obey(order, edit @lookout) catch refusal {
     @notice = explain(refusal)
     return
   }
 
-  if order is :toggle_drafting and @expedition.is_drafting() {
+  if order is :restore_plan {
+    @notice = "Your plan is back, and drafting is off."
+  } else if was_drafting and not @expedition.is_drafting() {
+    @notice = "Drafting is off, so the plan is in your hands."
+  } else if order is :toggle_drafting {
     @notice = if @expedition.plan == plan_before {
       "The quartermaster kept the plan, as he has none better."
     } else {
-      "The quartermaster changed the plan."
+      "The quartermaster changed the plan. Press u to bring yours back."
     }
   }
 }
@@ -135,4 +140,5 @@ table explain(refusal: Refusal) -> Str {
   :no_camel_on_route => "No camel shuttles to this mile."
   :already_hired     => "You have a quartermaster already."
   :not_hired         => "You have no quartermaster. Press h to hire one."
+  :already_own_plan  => "The plan is yours already."
 }

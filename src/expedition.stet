@@ -24,8 +24,15 @@ pub type Order =
   | hire
   | toggle_buying
   | toggle_drafting
+  | restore_plan
 
-pub type Refusal = too_few_coins | no_spare_camel | no_camel_on_route | already_hired | not_hired
+pub type Refusal =
+  | too_few_coins
+  | no_spare_camel
+  | no_camel_on_route
+  | already_hired
+  | not_hired
+  | already_own_plan
 
 // The crossing of a gap that was wider than all of those before it.
 pub data Record {
@@ -49,6 +56,7 @@ pub type Expedition {
 }
   claim 1 <= @crossing.camels.size <= @plan.routes.size
   claim if @guide.leading is some(led) { led < @crossing.camels.size }
+  claim if @quartermaster?.own_plan is some(own) { own.routes.size <= @plan.routes.size }
   claim @guide.stride * 2 < @crossing.capacity and @camped_at <= @hour
   claim every i in 1..@log.size { @log[i - 1].gap.width < @log[i].gap.width }
 
@@ -213,7 +221,7 @@ pub fn Expedition.pass_hour(edit self, edit lookout: Lookout) {
 
     // With the same herd, saddles and gap to plan for as last time, he'd only keep the plan again.
     if was_planned_for or purchase.cost > 0 {
-      redraft(@quartermaster, edit @plan, @crossing, @guide, @log, edit lookout)
+      redraft(edit @quartermaster, edit @plan, @crossing, @guide, @log, edit lookout)
     }
   }
 
@@ -282,9 +290,16 @@ pub fn Expedition.obey(edit self, order: Order, edit lookout: Lookout) {
       @buy_now(Purchase { saddles: 1, cost: @affordable(@saddle_price()) }, edit lookout)
     :toggle_depot(mile) => {
       if @plan.depots.has(mile) { @plan.remove_depot(mile) } else { @plan.place_depot(mile) }
+      @take_over_plan()
     }
-    :assign_camel(mile) => if not @plan.assign_camel(mile) { fail Refusal.no_spare_camel }
-    :release_camel(mile) => if not @plan.release_camel(mile) { fail Refusal.no_camel_on_route }
+    :assign_camel(mile) => {
+      if not @plan.assign_camel(mile) { fail Refusal.no_spare_camel }
+      @take_over_plan()
+    }
+    :release_camel(mile) => {
+      if not @plan.release_camel(mile) { fail Refusal.no_camel_on_route }
+      @take_over_plan()
+    }
     :hire => {
       if @quartermaster is not none { fail Refusal.already_hired }
       @coins -= @affordable(prices.of_quartermaster)
@@ -299,9 +314,19 @@ pub fn Expedition.obey(edit self, order: Order, edit lookout: Lookout) {
     :toggle_drafting => {
       edit hired = @quartermaster else fail Refusal.not_hired
       hired.is_drafting = not hired.is_drafting
-      redraft(@quartermaster, edit @plan, @crossing, @guide, @log, edit lookout)
+      redraft(edit @quartermaster, edit @plan, @crossing, @guide, @log, edit lookout)
+    }
+    :restore_plan => {
+      hired = @quartermaster else fail Refusal.not_hired
+      own = hired.own_plan else fail Refusal.already_own_plan
+      @plan = own.for_herd(@plan.herd_size())
+      @take_over_plan()
     }
   }
+}
+
+fn Expedition.take_over_plan(edit self) {
+  if edit @quartermaster is some(hired) { hired.hand_over_plan() }
 }
 
 // Returns the price, or refuses the order if the coins don't cover it.
@@ -313,7 +338,7 @@ fn Expedition.affordable(self, price: Size?) -> Size {
 
 fn Expedition.buy_now(edit self, purchase: Purchase, edit lookout: Lookout) {
   buy(purchase, edit @coins, edit @plan, edit @crossing)
-  redraft(@quartermaster, edit @plan, @crossing, @guide, @log, edit lookout)
+  redraft(edit @quartermaster, edit @plan, @crossing, @guide, @log, edit lookout)
 }
 
 // This and `redraft` take the expedition's parts, since at a well they run while no camel is out.
@@ -330,15 +355,17 @@ fn buy(purchase: Purchase, edit coins: Size, edit plan: Plan, edit crossing: Cro
 
 // If drafting is on, the quartermaster plans for the next record gap that needs depots.
 fn redraft(
-  quartermaster: Quartermaster?,
+  edit quartermaster: Quartermaster?,
   edit plan: Plan,
   crossing: Crossing,
   guide: Guide,
   log: [Record],
   edit lookout: Lookout,
 ) {
-  hired = quartermaster else return
+  edit hired = quartermaster else return
   if not hired.is_drafting { return }
   gap = lookout.find_record(search_from(crossing, log))
-  plan = draft.improve(plan, Trial.new(gap, crossing, guide)) else return
+  better = draft.improve(plan, Trial.new(gap, crossing, guide)) else return
+  if hired.own_plan is none { hired.own_plan = plan }
+  plan = better
 }

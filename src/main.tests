@@ -11,6 +11,7 @@ import ./saved { Saved }
 
 const up = "\x1b[A"
 const down = "\x1b[B"
+const right = "\x1b[C"
 const save_file = "trek/expedition.json"
 
 fn screen(game: HostProcess) -> Text {
@@ -73,6 +74,27 @@ test "a closed expedition catches up with one that stayed open" with scenarios {
     expect twin.wait_for_exit(1s) == 0
     expect read_file(save_file) == read_file("twin/expedition.json")
     expect saved_expedition().crossing.gap.start == 113
+  })
+}
+
+test "the hire, the duties and my last plan are there at the next start" with scenarios {
+  scenarios.run(main, autostart: false, () => {
+    var arrived = Expedition.new()
+    while arrived.crossing.gap.start < 113 { arrived.finish_gap() }
+    file = json.encode(Saved { played_to: Clock.now(), expedition: arrived })
+    io.make_folders("trek")
+    write_file(save_file, file.replace(`"coins":333`, `"coins":7000`))
+
+    first = start_command("trek", has_terminal: true)
+    press(first, "p{up}{up}{right}{right}{up}hdb", "160 jars, 22+ h")
+    quit(first)
+
+    second = start_command("trek", has_terminal: true)
+    press(second, "", "buying on  [d] drafting on")
+    press(second, "u", "5 of 8 camels spare")
+    press(second, "", "buying on  [d] drafting off")
+    quit(second)
+    expect saved_expedition().plan.routes == [2, 2, 4, none, none, none, none, none]
   })
 }
 

@@ -28,6 +28,15 @@ pub fn Plan.camels_on(self, mile: Offset) -> Size { @routes.count(route => route
 // The same herd, with everything left to the guide.
 pub fn Plan.without_depots(self) -> Plan { Plan { routes: List.filled(@routes.size, none) } }
 
+// The same plan for a herd that has grown to this size. The new camels are spare.
+pub fn Plan.for_herd(self, herd_size: Size) -> Plan {
+  require herd_size >= @routes.size
+
+  var grown = self
+  grown.routes.grow_to(herd_size, none)
+  grown
+}
+
 pub fn Plan.add_camel(edit self) { @routes.push(none) }
 
 pub fn Plan.place_depot(edit self, mile: Offset) {

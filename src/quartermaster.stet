@@ -1,10 +1,23 @@
 // The quartermaster's standing orders, and what he buys.
 import json { Json }
+import ./plan { Plan }
 import ./prices { Purchase }
 
-pub data Quartermaster { is_buying: Bool = false, is_drafting: Bool = false }
+pub data Quartermaster {
+  is_buying: Bool = false,
+  is_drafting: Bool = false,
+
+  // The player's last plan, once a draft has replaced it. It lacks the camels bought since then.
+  own_plan: Plan? = none,
+}
 
 pub Quartermaster is Json
+
+// The player takes the plan over, as it stands.
+pub fn Quartermaster.hand_over_plan(edit self) {
+  @is_drafting = false
+  @own_plan = none
+}
 
 // What he buys with these coins: the cheaper of a camel and saddles, until he can't pay for either.
 pub fn Quartermaster.choose_purchase(

@@ -32,6 +32,18 @@ test "a file that breaks a rule is refused" {
   expect json.decode_saved<Saved>(text.replace(good, bad)) fails json.Error { .. }
 }
 
+test "a file is refused if the player's last plan has more camels than the herd" {
+  text = json.encode(in_mid_crossing())
+  camels = each(3, 4)
+  hired = `"quartermaster":{"own_plan":{"routes":[` + List.filled(camels, "null").join(",") + "]}}"
+  file = text.replace(`"coins":`, hired + `,"coins":`)
+  if camels == 3 {
+    expect json.decode_saved<Saved>(file).expedition.quartermaster?.own_plan is not none
+  } else {
+    expect json.decode_saved<Saved>(file) fails json.Error { .. }
+  }
+}
+
 const at_near_well = `{"mile":0}`
 const at_far_well = `{"mile":14}`
 const nearly_home = `{"mile":1,"water":1,"stops":[{"mile":0,"arrives_with":0,"leaves_with":0}]}`

@@ -31,6 +31,11 @@ const instructions = """
 
   Close depots waste less water, and the nearest need the most trips.
   The hours in red show what's holding you up, and Tab goes there.
+
+    h       hire a quartermaster, who works even while you're away
+    b       turn his buying of camels and saddles on or off
+    d       turn his drafting of plans on or off (Space, ↑ or ↓ ends it)
+    u       bring back your own last plan, and turn drafting off
   """
 
 // This runs again after every key or timer, so change the state only inside a handler.
@@ -52,6 +57,7 @@ pub fn show(edit app: App, now: Moment) {
   if ui.is_pressed(:char('h')) { app.give(:hire) }
   if ui.is_pressed(:char('b')) { app.give(:toggle_buying) }
   if ui.is_pressed(:char('d')) { app.give(:toggle_drafting) }
+  if ui.is_pressed(:char('u')) { app.give(:restore_plan) }
   if ui.is_pressed(:char('+')) or ui.is_pressed(:char('=')) { app.timekeeper.speed_up() }
   if ui.is_pressed(:char('-')) { app.timekeeper.slow_down() }
   if ui.is_pressed(:char('p')) { app.timekeeper.is_paused = not app.timekeeper.is_paused }
@@ -148,6 +154,7 @@ fn quartermaster_line(expedition: Expedition) {
       Run { text: " Quartermaster:" },
       duty('b', "buying", hired.is_buying),
       duty('d', "drafting", hired.is_drafting),
+      Run { text: if hired.own_plan is none { "" } else { "  [u] your plan" } },
     ]
   } else {
     [offer('h', "quartermaster", prices.of_quartermaster, expedition.coins, :exact)]

@@ -163,6 +163,7 @@ test "the help fits the screen, and stops the clock while it's open" {
   var player = player_at(2)
   screen = player.press("?")
   for line in instructions.lines() { expect screen.contains(line) }
+  expect screen.contains("carry on")
   _ = player.wait(3)
   expect player.app.expedition.hour == 0
   expect not player.press("\r").contains("carry on")
@@ -315,6 +316,11 @@ test "he keeps a plan that's better than his draft" {
   screen = player.press("hd")
   expect screen.contains("kept the plan") and screen.contains("drafting on")
   expect player.app.expedition.plan == mine
+  player.expect_refusal("u", "The plan is yours already.")
+
+  changed = player.press(left.repeat(5) + " ")
+  expect changed.contains("Drafting is off") and changed.contains("drafting off")
+  expect player.app.expedition.plan.depots == [2, 4, 6]
 }
 
 test "he drafts once, after all of his buying" {
@@ -333,4 +339,47 @@ test "he drafts after each purchase of mine" {
   // A draft with one more camel is no better, so that camel stays spare.
   screen = player.press("c")
   expect screen.contains("160 jars, 22+ h") and screen.contains("1 of 8 camels spare")
+}
+
+test "u is refused without a quartermaster, or before he has replaced the plan" {
+  var player = player_with(5012)
+  player.expect_refusal("u", "You have no quartermaster.")
+  _ = player.press("h")
+  player.expect_refusal("u", "The plan is yours already.")
+}
+
+test "a refused arrow leaves drafting on, and u brings back the empty plan" {
+  var player = player_with(5012)
+  expect player.press("hd").contains("[u] your plan")
+  player.expect_refusal(up, "No camel is spare.")
+  _ = player.press(left)
+  player.expect_refusal(down, "No camel shuttles")
+  expect player.screen().contains("drafting on")
+
+  screen = player.press("u")
+  expect screen.contains("3 of 3 camels spare") and screen.contains("drafting off")
+  expect player.app.expedition.plan.depots.is_empty()
+  player.expect_refusal("u", "The plan is yours already.")
+}
+
+test "a draft that I've changed is my plan, and buying goes on" {
+  var player = player_with(7000)
+  screen = player.press("hdccccsc" + "b" + each(" ", up, down))
+  expect screen.contains("Drafting is off") and screen.contains("buying on  [d] drafting off")
+  player.expect_refusal("u", "The plan is yours already.")
+
+  mine = player.app.expedition.plan
+  _ = player.press("d")
+  _ = player.press("p")
+  _ = player.wait(30)
+  expect player.app.expedition.plan.depots != mine.depots
+  expect player.press("u").contains("buying on  [d] drafting off")
+  restored = player.app.expedition.plan
+  expect restored.depots == mine.depots and restored.routes[..8] == mine.routes
+  expect restored.herd_size() > 8 and restored.routes[8..].all(route => route is none)
+}
+
+test "turning drafting off doesn't make his draft mine" {
+  var player = player_with(5012)
+  expect player.press("hddu").contains("3 of 3 camels spare")
 }
