@@ -2,6 +2,7 @@
 import ./expedition { Expedition, Order, Refusal }
 import ./lookout { Lookout }
 import ./plan { Offset }
+import ./prices
 import ./road { Gap }
 import ./saved { Saved }
 import ./timekeeper { Timekeeper, hour_length }
@@ -11,8 +12,9 @@ const hours_per_frame = 50_000
 
 pub type Dialog = help | log(selected: Size)
 
-// How far the expedition had got when the player left it.
-type Visit { well: Size, records: Size }
+// How far the expedition had got when the player left it, and what the quartermaster has bought in
+// the hours since.
+type Visit { well: Size, records: Size, camels: Size = 0, saddles: Size = 0 }
 
 pub type App {
   pub readonly expedition: Expedition,
@@ -21,7 +23,7 @@ pub type App {
   last_visit: Visit? = none,  // until the time since then has been played
   pub readonly cursor: Offset = 2,
   pub dialog: Dialog? = none,
-  pub notice: Text = "",  // shown for a few seconds
+  pub notice: Text = "",  // shown for a few seconds, on one line or two
 }
 
 pub fn App.begin(now: Moment) -> App {
@@ -63,6 +65,8 @@ pub fn App.tick(edit self, now: Moment) {
     0s <= now - @timekeeper.played_to() < hour_length
   }
 
+  herd_size = @expedition.plan.herd_size()
+  capacity = @expedition.crossing.capacity
   if @dialog is some(:help) { @timekeeper.skip_to(now) } else { @timekeeper.read_clock(now) }
   for _ in 0..hours_per_frame {
     invariant if is_running {
@@ -83,12 +87,22 @@ pub fn App.tick(edit self, now: Moment) {
 
   @lookout.look_ahead(@expedition.search())
 
+  // This is counted a frame at a time, since the player can buy things between frames.
+  if edit @last_visit is some(visit) {
+    visit.camels += @expedition.plan.herd_size() - herd_size
+    visit.saddles += (@expedition.crossing.capacity - capacity) / prices.jars_per_saddle
+  }
+
   gap = @expedition.crossing.gap
   if @timekeeper.hours_due() == 0 and @last_visit.take() is some(visit) {
     if gap.start == visit.well { return }
     miles = (gap.start - visit.well).with_noun("mile")
     records = (@expedition.log.size - visit.records).with_noun("record gap")
     @notice = "While you were away: {miles} gained, {records} crossed."
+    if visit.camels + visit.saddles > 0 {
+      bought = "{visit.camels.with_noun("camel")} and {visit.saddles.with_noun("saddle")}"
+      @notice.add("\nThe quartermaster bought {bought}.")
+    }
   }
 }
 

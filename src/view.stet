@@ -43,8 +43,13 @@ pub fn show(edit app: App, now: Moment) {
   if ui.every("frame", frame_time) { app.tick(now) }
 
   header(app.expedition, app.timekeeper)
-  ui.canvas(height: :percent(34), (edit frame) => {
-    scene.draw(edit frame, app.expedition, app.timekeeper.hour_progress())
+  ui.column(height: :percent(34), () => {
+    ui.canvas((edit frame) => {
+      scene.draw(edit frame, app.expedition, app.timekeeper.hour_progress())
+    })
+
+    // The status line has only one row, so a notice of two lines takes another from the sky.
+    if app.notice.cut('\n') is (first_line, some(_)) { notice_line(first_line) }
   })
 
   status_line(edit app)
@@ -99,11 +104,13 @@ fn status_line(edit app: App) {
     })
   }
 
-  ui.label(" {app.notice}", style: highlight)
+  notice_line(app.notice.cut('\n').1 else app.notice)
 
   // The timer is named after the notice, so a new notice gets its full time.
   if ui.after(app.notice, notice_time) { app.notice.clear() }
 }
+
+fn notice_line(text: Str) { ui.label(" {text}", style: highlight) }
 
 fn activity(expedition: Expedition, detail: Detail) -> Text {
   crossing = expedition.crossing

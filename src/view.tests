@@ -383,3 +383,43 @@ test "turning drafting off doesn't make his draft mine" {
   var player = player_with(5012)
   expect player.press("hddu").contains("3 of 3 camels spare")
 }
+
+fn Player.come_back_after(edit self, absence: Duration) {
+  file = json.encode(@app.to_saved())
+  @now += absence
+  @app = App.resume(json.decode_saved<Saved>(file), @now)
+  @session = ui.Session.new((80, 24))
+  _ = @frame()
+}
+
+fn Player.catch_up(edit self) -> Text {
+  while @app.timekeeper.hours_due() > 0 {
+    @session.advance(frame_time)
+    _ = @frame()
+  }
+
+  @screen()
+}
+
+test "after a day away with both duties on, it says what he bought" {
+  var player = player_with(5012)
+  _ = player.press("hbd")
+  player.come_back_after(24h)
+  screen = player.catch_up()
+  expedition = player.app.expedition
+  expect 275_000 <= expedition.crossing.gap.start <= 283_000
+  expect expedition.plan.herd_size() == 28 and expedition.crossing.capacity == 32
+  expect screen.contains("miles gained, 10 record gaps crossed.")
+  expect screen.contains("The quartermaster bought 25 camels and 12 saddles.")
+  expect screen.count("jars spent") == 3 and not screen.contains("…")
+  expect not player.wait(6).contains("bought")
+}
+
+test "what I buy while it catches up isn't put down to him" {
+  var player = player_with(7000)
+  _ = player.press("h")
+  player.come_back_after(1m)
+  expect player.press("cs").contains("of 4 camels")
+  screen = player.catch_up()
+  expect screen.contains("While you were away") and not screen.contains("bought")
+}
