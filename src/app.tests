@@ -6,8 +6,13 @@ const start = Moment.from_ms(1_800_000_000_000)
 // Two games that get the same orders at the same times. One of them is never closed.
 type Twins { open: App, reopened: App, now: Moment = start }
 
-fn Twins.new() -> Twins {
-  app = App.resume(Saved { played_to: start, expedition: Expedition.new() }, start)
+fn app_with_coins(coins: Int) -> App {
+  file = json.encode(Saved { played_to: start, expedition: Expedition.new() })
+  App.resume(json.decode_saved<Saved>(file.replace(`"coins":0`, `"coins":` + "{coins}")), start)
+}
+
+fn Twins.new(coins: Int = 0) -> Twins {
+  app = app_with_coins(coins)
   Twins { open: app, reopened: app }
 }
 
@@ -36,10 +41,22 @@ fn Twins.catch_up_and_compare(edit self) {
 }
 
 type Near = Int where 1 <= it <= 12
-type Step = play(millis: u8) | close(seconds: u8, micros: u16) | camel | saddles | assign(Near)
+
+type Step =
+  | play(millis: u8)
+  | close(seconds: u8, micros: u16)
+  | camel
+  | saddles
+  | assign(Near)
+  | buying
+  | drafting
+  | restore
 
 test "a game that's closed and caught up is the same as one that stayed open" (steps: List<Step>) {
-  var twins = Twins.new()
+  // With the coins, they start by hiring a quartermaster.
+  var twins = Twins.new(coins: each(0, 5000))
+  twins.open.give(:hire)
+  twins.reopened.give(:hire)
   for step in steps {
     var order: Order? = none
     match step {
@@ -48,6 +65,9 @@ test "a game that's closed and caught up is the same as one that stayed open" (s
       :camel => order = :buy_camel
       :saddles => order = :buy_saddles
       :assign(mile) => order = :assign_camel(mile)
+      :buying => order = :toggle_buying
+      :drafting => order = :toggle_drafting
+      :restore => order = :restore_plan
     }
 
     if order is some(given) {
@@ -106,6 +126,25 @@ test "a fast pace gets the herd to a record gap sooner, and no farther into it" 
     expect real_hours <= app.expedition.hour <= 111 + real_hours
     expect app.timekeeper.pace == if app.expedition.hour < 111 { pace } else { :ordinary }
   }
+}
+
+test "the quartermaster does the same at any pace, and in one long frame" (
+  pace: Pace,
+  millis: FrameMillis,
+) {
+  var watched = app_with_coins(5000), now = start
+  for order in [Order.hire, :toggle_buying, :toggle_drafting] { watched.give(order) }
+  file = watched.to_saved()
+  while watched.expedition.hour < 3000 {
+    watched.timekeeper.pace = pace
+    now += 1ms * millis
+    watched.tick(now)
+  }
+
+  later = start + 250ms * watched.expedition.hour
+  var away = App.resume(file, later)
+  away.tick(later)
+  expect away.expedition == watched.expedition and away.expedition.crossing.capacity > 8
 }
 
 // A new expedition, with saddles as large as you like.

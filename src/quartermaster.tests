@@ -1,3 +1,10 @@
+import random
+import ./draft { Trial }
+import ./expedition { Expedition, Order, Refusal }
+import ./lookout { Lookout }
+import ./plan { Offset }
+import ./road { Gap }
+
 const buyer = Quartermaster { is_buying: true }
 
 test "he buys whichever is cheaper, until he can't pay for either" {
@@ -17,4 +24,136 @@ test "he goes on with one kind when the other has no price" {
 
 test "he buys nothing while buying is off" {
   expect Quartermaster { is_drafting: true }.choose_purchase(2000, 3, 8) == Purchase {}
+}
+
+// The owner's rules, with no short cuts: it buys one thing at a time, walks the road to find the
+// gap, and drafts at every well. It takes only the herd's progress from the real game.
+type Model {
+  gap: Gap,
+  coins: Size,
+  plan: Plan,
+  mine: Plan,
+  is_mine: Bool = true,
+  record: Size = 8,
+  capacity: Size = 8,
+  stride: Size = 2,
+  is_buying: Bool = false,
+  is_drafting: Bool = false,
+}
+
+fn Model.buy_one(edit self, is_camel: Bool) -> Bool {
+  price = price_of(is_camel, @plan.herd_size(), @capacity)
+  if price > @coins { return false }
+  @coins -= price
+  if is_camel { @plan.add_camel() } else { @capacity += 2 }
+  true
+}
+
+fn price_of(is_camel: Bool, herd_size: Size, capacity: Size) -> Size {
+  price = if is_camel { prices.of_camel(herd_size) } else { prices.of_saddles(capacity) }
+  price else panic("no game here gets that far")
+}
+
+fn Model.buy(edit self) {
+  while @is_buying {
+    herd_size = @plan.herd_size()
+    is_camel = price_of(true, herd_size, @capacity) < price_of(false, herd_size, @capacity)
+    if not @buy_one(is_camel) { return }
+  }
+}
+
+fn Model.draft(edit self) {
+  if not @is_drafting { return }
+  var gap = @gap
+  while gap.width <= @record or gap.width <= @capacity { gap = gap.next() }
+  stride = if gap == @gap { @stride } else { @capacity / 3 }
+  @plan = draft.improve(@plan, Trial { gap, capacity: @capacity, stride }) else return
+  @is_mine = false
+}
+
+fn Model.reach_well(edit self, camels_paid: Size) {
+  @coins += camels_paid * @gap.width
+  @record = max(@record, @gap.width)
+  @gap = @gap.next()
+  @buy()
+  @stride = @capacity / 3
+  @draft()
+}
+
+// Returns whether the order is carried out.
+fn Model.obey(edit self, order: Order) -> Bool {
+  match order {
+    :hire => return false
+    :buy_camel | :buy_saddles => if not @buy_one(order is :buy_camel) { return false }
+    :toggle_buying => {
+      @is_buying = not @is_buying
+      @buy()
+    }
+    :toggle_drafting => @is_drafting = not @is_drafting
+    :toggle_depot(mile) => {
+      if @plan.depots.has(mile) { @plan.remove_depot(mile) } else { @plan.place_depot(mile) }
+    }
+    :assign_camel(mile) => if not @plan.assign_camel(mile) { return false }
+    :release_camel(mile) => if not @plan.release_camel(mile) { return false }
+    :restore_plan => {
+      if @is_mine { return false }
+      while @mine.herd_size() < @plan.herd_size() { @mine.add_camel() }
+      @plan = @mine
+    }
+  }
+
+  if order is :toggle_depot(_) | :assign_camel(_) | :release_camel(_) | :restore_plan {
+    (@mine, @is_mine, @is_drafting) = (@plan, true, false)
+  }
+
+  @draft()
+  true
+}
+
+fn Model.expect_same_as(self, game: Expedition) {
+  expect game.crossing.gap == @gap and game.coins == @coins and game.plan == @plan
+  expect game.crossing.capacity == @capacity and game.guide.stride == @stride
+  expect game.is_buying() == @is_buying and game.is_drafting() == @is_drafting
+}
+
+fn any_order(edit rng: random.Rng) -> Order {
+  mile: Offset = 1 + rng.below(8)
+  match rng.below(16) {
+    0 => :hire
+    1 | 2 => :buy_camel
+    3 => :buy_saddles
+    4 => :toggle_depot(mile)
+    5 => :assign_camel(mile)
+    6 => :release_camel(mile)
+    7 | 8 => :restore_plan
+    9..=11 => :toggle_buying
+    else => :toggle_drafting
+  }
+}
+
+test "whatever is ordered, and whenever, he does what the model does" (coins: u16, seed: u32) {
+  set_time_limit(120s)
+  var arrived = Expedition.new(), lookout = Lookout.new(), rng = random.new(seed)
+  while arrived.crossing.gap.start < 113 { arrived.finish_gap() }
+  purse = Size(coins >> rng.below(8))
+  var game = json.decode<Expedition>(
+    json.encode(arrived).replace(`"coins":333`, `"coins":` + "{5000 + purse}")
+  )
+
+  game.obey(:hire, edit lookout)
+  var model = Model { gap: game.crossing.gap, coins: purse, plan: game.plan, mine: game.plan }
+  for _ in 0..40 {
+    order = any_order(edit rng)
+    var is_carried_out = true
+    game.obey(order, edit lookout) catch Refusal(_) { is_carried_out = false }
+    expect model.obey(order) == is_carried_out
+    model.expect_same_as(game)
+
+    for _ in 0..rng.below(3) * rng.below(80) {
+      camels = game.crossing.camels.size
+      game.pass_hour(edit lookout)
+      if game.crossing.gap != model.gap { model.reach_well(camels) }
+      model.expect_same_as(game)
+    }
+  }
 }
