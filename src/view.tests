@@ -1,8 +1,10 @@
 // A Session runs the view with no terminal.
 import json
 import extra/tui { Frame }
+import ./draft { Trial }
 import ./forecast
 import ./helpers { pass_hour }
+import ./plan { Offset }
 import ./road { Gap }
 import ./saved { Saved }
 
@@ -213,12 +215,12 @@ const record_wells = [
   370_261, 492_113, 1_349_533, 1_357_201, 2_010_733, 4_652_353, 17_051_707,
 ]
 
-// A player who's at the record gap after this well with 29 camels, one of which is nearly home.
+// A player who's at the record gap after this well with no plan, and one camel nearly home.
 // The coins, the hours and the jars, in this gap and in the log, are all about `figure`.
-fn late_player(well: Size, capacity: Int, figure: Int) -> Player {
+fn late_player(well: Size, capacity: Int, figure: Int, herd_size: Int = 29) -> Player {
   width = (Gap.after(well) else panic("there's no well there")).width
   piles = List.filled(width + 1, "\{}").join(",")
-  camels = `{"mile":0},`.repeat(28)
+  camels = `{"mile":0},`.repeat(herd_size - 1)
     + `{"mile":1,"water":1,"stops":[{"mile":0,"arrives_with":0,"leaves_with":0}]}`
   entries = record_wells.filter(earlier => earlier < well).map(earlier => {
     "\{\"gap\":{earlier},\"jars_spent\":{figure},\"jars_abandoned\":0,\"camels\":3,\"hours\":{figure}}"
@@ -228,7 +230,7 @@ fn late_player(well: Size, capacity: Int, figure: Int) -> Player {
     \{"played_to":"{start}","expedition":\{
       "crossing":\{"gap":{well},"capacity":{capacity},"camels":[{camels}],"piles":[{piles}],
         "drawn":{figure},"drunk":{figure - 1}},
-      "plan":\{"routes":[{List.filled(29, "null").join(",")}]},"guide":\{"stride":{capacity / 3}},
+      "plan":\{"routes":[{List.filled(herd_size, "null").join(",")}]},"guide":\{"stride":{capacity / 3}},
       "hour":{figure},"coins":{figure},"log":[{entries.join(",")}]}}
     """
   app = App.resume(json.decode_saved<Saved>(file), start)
@@ -422,4 +424,48 @@ test "what I buy while it catches up isn't put down to him" {
   expect player.press("cs").contains("of 4 camels")
   screen = player.catch_up()
   expect screen.contains("While you were away") and not screen.contains("bought")
+}
+
+// The jars and the hours of the plan's forecast, which the screen would round.
+fn Player.exact_forecast(self) -> (Size, Size) {
+  expedition = @app.expedition
+  trial = Trial.new(@app.planning_gap(), expedition.crossing, expedition.guide)
+  outlook = trial.forecast(expedition.plan)
+  (outlook.jars, outlook.min_hours)
+}
+
+test "h and d make a plan for the gap at mile 31,397" {
+  var player = late_player(31_397, capacity: 26, figure: 5000, herd_size: 19)
+  expect player.press("hd").contains("14k jars, 1076+ h")
+  expect player.exact_forecast() == (14_898, 1076)
+}
+
+test "he rescues an old save that's stuck at mile 19,609" {
+  var player = late_player(19_609, capacity: 8, figure: 58_821, herd_size: 3)
+  screen = player.press("hbd")
+  expect screen.contains(" 9,681 coins") and screen.contains("of 16 camels")
+  expect screen.contains("saddles, 18→20") and player.exact_forecast() == (13_230, 1156)
+  player.app.tick(start + 250ms * 2500)
+  expect player.app.expedition.crossing.gap.start >= 19_661
+}
+
+test "he plans for a record that's millions of miles on, as soon as the last is crossed" {
+  var player = late_player(4_652_353, capacity: 42, figure: 5000, herd_size: 35)
+  _ = player.press("hd")
+  first_draft = player.app.expedition.plan
+  expect player.exact_forecast() == (316_260, 12_106)
+  while player.app.expedition.crossing.gap.start == 4_652_353 {
+    expect player.app.expedition.plan == first_draft
+    player.now += 250ms
+    player.app.tick(player.now)
+  }
+
+  expect player.app.expedition.plan.depots == List.filled_by(35, index => Offset(4 * index + 4))
+  expect player.exact_forecast() == (1_224_720, 47_316)
+  expect player.screen().contains("the 180-mile gap at mile 17,051,707")
+}
+
+test "nothing that the quartermaster adds is cut off at 80 by 24" {
+  var player = late_player(each(113, 1_357_201), each(8, 36), figure: each(9999, 10.pow(15) - 1))
+  for key in "bhhubdudd ddb".chars { expect not player.press("{key}").contains("…") }
 }
