@@ -33,6 +33,8 @@ None.
 - Buying: he buys the cheaper of a camel and saddles (saddles on a tie), at my prices, until he can't pay for either. If drafting is on, he drafts once after all of that, and after each purchase of mine.
 - Drafting: he plans for the next record gap that needs depots, counting the one that the herd is in, even if it isn't in sight. He tries each regular spacing of depots that's under half a load. With each, he gives out every camel in turn, to the depot that Tab would go to: of those in red, the one with the most hours, and then the nearest.
 - His draft is the one with the fewest forecast hours, then the fewest jars, then the widest spacing. It replaces the whole plan only if it has fewer hours, or the same hours and fewer jars.
+- Forecasts that are countless are compared by their capped figures, so his choice among them means little.
+- If the gap that he plans for isn't in sight, the game waits while he finds it, once for each record. That takes about a second for each 100 million miles, so a tenth of a second at mile 4,652,507.
 - Space, ↑ or ↓ turns drafting off, unless it's refused, and makes the plan mine as it then stands. u brings my last plan back and turns drafting off, and camels bought since are spare. If no draft has replaced my plan, u is refused, and drafting stays as it is.
 - After an absence, I'm told what he bought in it. That leaves out what my own keys bought while the game was catching up.
 - The plan's figures, and any others that don't fit their line, are rounded down, as in 1539k or 26G. The log that `l` opens isn't rounded.

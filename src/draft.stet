@@ -24,12 +24,24 @@ fn Trial.cost(self, plan: Plan) -> (Size, Size) {
   (outlook.min_hours, outlook.jars)
 }
 
+pub spec fn is_better(one: Forecast, other: Forecast) -> Bool {
+  one.min_hours < other.min_hours or (one.min_hours == other.min_hours and one.jars < other.jars)
+}
+
 // Returns the draft for this plan's herd, or none if it's no better than the plan.
 pub fn improve(plan: Plan, trial: Trial) -> Plan? {
+  claim if result is some(better) {
+    better.routes.size == plan.routes.size
+      and is_better(trial.forecast(better), trial.forecast(plan))
+  }
+
   var best: Plan? = none, cost_to_beat = trial.cost(plan)
 
   // The widest spacing comes first, so that it wins a tie.
   for spacing in reverse 1..=(trial.capacity - 1) / 2 {
+    invariant cost_to_beat == trial.cost(best else plan)
+    invariant best is none or cost_to_beat < trial.cost(plan)
+
     candidate = with_spacing(plan, spacing, trial)
     cost = trial.cost(candidate)
     if cost < cost_to_beat { (best, cost_to_beat) = (candidate, cost) }
@@ -41,6 +53,8 @@ pub fn improve(plan: Plan, trial: Trial) -> Plan? {
 // The same herd, with a depot at each multiple of `spacing`, and each camel in turn put where the
 // crossing is held up.
 fn with_spacing(plan: Plan, spacing: Offset, trial: Trial) -> Plan {
+  claim result.routes.size == plan.routes.size
+
   var spaced = plan.without_depots(), last: Size = 0
   while trial.gap.width - last > trial.capacity {
     last += spacing

@@ -152,8 +152,16 @@ pub fn Expedition.pass_hour(edit self, edit lookout: Lookout) {
   spec is_record = (old @log).all(record => record.gap.width < gap.width)
   spec drunk = (old @crossing).drunk + herd.count(camel => not camel.is_resting())
   claim @hour == old @hour + 1
-  claim @plan == old @plan
-    or (@crossing.gap != gap and ((old self).is_buying() or (old self).is_drafting()))
+
+  // The quartermaster works only at a well, and only at the duties that are on.
+  claim @is_buying() == (old self).is_buying() and @is_drafting() == (old self).is_drafting()
+  claim @plan == old @plan or (@crossing.gap != gap and (@is_buying() or @is_drafting()))
+  claim @is_drafting() or @plan.only_adds_spares_to(old @plan)
+  claim if @crossing.gap == gap {
+    @coins == old @coins
+  } else {
+    @is_buying() or @coins == old @coins + herd.size * gap.width
+  }
 
   // It stays in its gap or moves on to the very next one.
   claim @crossing.gap == gap or @crossing.gap.start == gap.start + gap.width
@@ -284,6 +292,22 @@ pub fn Expedition.obey(edit self, order: Order, edit lookout: Lookout) {
   // No order moves a camel, or changes its water or its trip.
   claim (old @crossing).camels.is_prefix_of(@crossing.camels)
 
+  // Nothing is spent but by the player, or while buying is on. The same goes for drafting and the
+  // plan.
+  claim @coins == old @coins
+    or order is :buy_camel | :buy_saddles | :hire
+    or (order is :toggle_buying and @is_buying())
+  spec is_own_change =
+    order is :toggle_depot(_) | :assign_camel(_) | :release_camel(_) | :restore_plan
+  claim is_own_change or @is_drafting() or @plan.only_adds_spares_to(old @plan)
+
+  // He doesn't draft over a change that the player makes, and u brings back the plan that he
+  // replaced.
+  claim if succeeds and is_own_change { not @is_drafting() and @quartermaster?.own_plan is none }
+  claim if succeeds and order is :restore_plan {
+    (old @quartermaster)?.own_plan is some(own) and @plan.only_adds_spares_to(own)
+  }
+
   match order {
     :buy_camel => @buy_now(Purchase { camels: 1, cost: @affordable(@camel_price()) }, edit lookout)
     :buy_saddles =>
@@ -337,12 +361,16 @@ fn Expedition.affordable(self, price: Size?) -> Size {
 }
 
 fn Expedition.buy_now(edit self, purchase: Purchase, edit lookout: Lookout) {
+  claim @is_drafting() or @plan.only_adds_spares_to(old @plan)
+
   buy(purchase, edit @coins, edit @plan, edit @crossing)
   redraft(edit @quartermaster, edit @plan, @crossing, @guide, @log, edit lookout)
 }
 
 // This and `redraft` take the expedition's parts, since at a well they run while no camel is out.
 fn buy(purchase: Purchase, edit coins: Size, edit plan: Plan, edit crossing: Crossing) {
+  claim plan.only_adds_spares_to(old plan)
+
   coins -= purchase.cost
   crossing.raise_capacity(crossing.capacity + purchase.saddles * prices.jars_per_saddle)
   for _ in 0..purchase.camels {
@@ -362,6 +390,19 @@ fn redraft(
   log: [Record],
   edit lookout: Lookout,
 ) {
+  // He changes the plan only for one with a better forecast, in the gap that the screen then shows.
+  claim plan == old plan
+    or (lookout.next_record(search_from(crossing, log)) is some(shown)
+      and draft.is_better(
+        Trial.new(shown, crossing, guide).forecast(plan),
+        Trial.new(shown, crossing, guide).forecast(old plan),
+      ))
+
+  // The first plan that he replaces is kept, however many drafts follow.
+  spec kept = (old quartermaster)?.own_plan
+  claim quartermaster?.own_plan
+    == if kept is none and plan != old plan { some(old plan) } else { kept }
+
   edit hired = quartermaster else return
   if not hired.is_drafting { return }
   gap = lookout.find_record(search_from(crossing, log))

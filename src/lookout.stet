@@ -36,8 +36,18 @@ pub fn Lookout.next_record(self, search: Search) -> Gap? {
 
 // Finishes the search now, so the answer doesn't depend on how many looks there have been.
 pub fn Lookout.find_record(edit self, search: Search) -> Gap {
+  spec from = max((old @farthest).start, search.from.start)
+  claim result.width > search.width and @next_record(search) == result
+  claim result.start >= from and road.is_never_dry_for(search.width, from, result.start)
+
   loop {
+    // As with wells, the proof only uses that an Int runs out.
+    decreases Int.max_value() - @farthest.start
+
     @look_ahead(search)
     if @next_record(search) is some(gap) { return gap }
+
+    // A look would get no farther if this gap were a million miles wide.
+    @farthest = @farthest.next()
   }
 }

@@ -31,10 +31,20 @@ pub fn Plan.without_depots(self) -> Plan { Plan { routes: List.filled(@routes.si
 // The same plan for a herd that has grown to this size. The new camels are spare.
 pub fn Plan.for_herd(self, herd_size: Size) -> Plan {
   require herd_size >= @routes.size
+  claim result.routes.size == herd_size and result.only_adds_spares_to(self)
 
   var grown = self
   grown.routes.grow_to(herd_size, none)
   grown
+}
+
+// Whether this is the `earlier` plan, apart from any camels that have joined it as spares.
+pub spec fn Plan.only_adds_spares_to(self, earlier: Plan) -> Bool {
+  @depots == earlier.depots
+    and @routes.size >= earlier.routes.size
+    and every index, route in @routes {
+      if index < earlier.routes.size { route == earlier.routes[index] } else { route is none }
+    }
 }
 
 pub fn Plan.add_camel(edit self) { @routes.push(none) }

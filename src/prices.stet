@@ -22,6 +22,8 @@ pub fn of_saddles(capacity: Size) -> Size? {
 }
 
 fn after_rises(first_price: Size, rises: Int, percent: Size) -> Size? {
+  claim if result is some(last_price) { last_price >= first_price }
+
   var price = first_price
   for _ in 0..rises {
     price = try Size.of((price + price * percent / 100).round_up(10))

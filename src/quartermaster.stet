@@ -26,9 +26,14 @@ pub fn Quartermaster.choose_purchase(
   herd_size: Size,
   capacity: Size,
 ) -> Purchase {
+  claim result.cost <= coins
+  claim @is_buying or result == Purchase {}
+
   var purchase = Purchase {}
   if not @is_buying { return purchase }
   loop {
+    decreases coins - purchase.cost
+
     left = coins - purchase.cost
     camel = prices.of_camel(herd_size + purchase.camels)
     saddles = prices.of_saddles(capacity + purchase.saddles * prices.jars_per_saddle)
