@@ -370,6 +370,13 @@ fn Expedition.buy_now(edit self, purchase: Purchase, edit lookout: Lookout) {
 // This and `redraft` take the expedition's parts, since at a well they run while no camel is out.
 fn buy(purchase: Purchase, edit coins: Size, edit plan: Plan, edit crossing: Crossing) {
   claim plan.only_adds_spares_to(old plan)
+  claim every index, camel in crossing.camels {
+    if index < (old crossing).camels.size {
+      camel == (old crossing).camels[index]
+    } else {
+      camel.is_waiting()
+    }
+  }
 
   coins -= purchase.cost
   crossing.raise_capacity(crossing.capacity + purchase.saddles * prices.jars_per_saddle)
