@@ -14,6 +14,8 @@ None.
 8. The quartermaster never makes the forecast worse by changing the plan, and never changes it while drafting is off.
 9. He spends only while buying is on, and only coins that I have.
 10. What he does depends on the hours played and my orders, and never on the pace or on whether the program was open.
+11. Each sale takes exactly one camel, and pays exactly once.
+12. Buying and selling camels, back to the herd that I began with, never makes a profit. What they earn at wells in between is no part of that.
 
 ## Other rules
 - An expedition starts at mile 2 with 3 camels that carry 8 jars each. A camel walks a mile an hour, and four hours pass each second at the ordinary pace.
@@ -26,16 +28,22 @@ None.
 - The herd crosses together, once the depots are stocked and every shuttle is home.
 - A camel that's out finishes its trip whatever is ordered. Jars at a depot that's taken away stay there, and are used if it's put back before the herd leaves.
 - A new camel is spare. If the herd is on the march, it joins at the next well.
-- Coins are paid on reaching a well. Camels cost from 80, rising by half each time. Saddles add 2 jars and cost from 400, doubling.
+- Coins are paid on reaching a well. A camel costs 80 with a herd of up to 3, and half as much again for each camel beyond that. Saddles add 2 jars and cost from 400, doubling.
+- x sells a camel, for half of what it would then cost to buy one. It's refused for the last camel, since the expedition has to go on (rule 5).
+- The camel that's sold is a spare one, or else comes off the farthest route that has any, whose depot stays. Of several, the newest goes.
+- A sale is paid at once. A sold camel that's out finishes its trip, and is in the picture until then. The herd waits for it as for any shuttle, and so does the guide if he's leading it.
+- No more jars are sent out for a sold camel. Even if it's sold on the march, it earns nothing at the next well and isn't among the log's camels, but the water that it drew is logged (rule 6).
+- On the march, a camel that's waiting to join takes the place of one that's sold, so c and then x leaves the next well's pay as it was. After x and then c, the new camel joins at the next well as usual.
 - The plan is tried on the next record gap that needs depots. Late in a game that takes a few seconds to find, and until then it's tried on the last record.
 - The forecast's jars are exact for a gap that's crossed with the plan, herd and saddles as they are. Its hours are a minimum.
 - The quartermaster is hired for good, for 5,000 coins. His two duties start off. He does one as soon as it's turned on, even in a pause, and again at each well, after the coins are paid and before any camel sets out. The gap starts as if the herd had arrived with what he bought.
-- Buying: he buys the cheaper of a camel and saddles (saddles on a tie), at my prices, until he can't pay for either. If drafting is on, he drafts once after all of that, and after each purchase of mine.
+- Buying: he buys the cheaper of a camel and saddles (saddles on a tie), at my prices, until he can't pay for either. If drafting is on, he drafts once after all of that, and after each purchase or sale of mine.
+- A sale turns his buying off, unless it's refused. It leaves drafting as it is, and doesn't make his plan mine. If the plan in use is mine, it's still mine without that camel.
 - Drafting: he plans for the next record gap that needs depots, counting the one that the herd is in, even if it isn't in sight. He tries each regular spacing of depots that's under half a load. With each, he gives out every camel in turn, to the depot that Tab would go to: of those in red, the one with the most hours, and then the nearest.
 - His draft is the one with the fewest forecast hours, then the fewest jars, then the widest spacing. It replaces the whole plan only if it has fewer hours, or the same hours and fewer jars.
 - Forecasts that are countless are compared by their capped figures, so his choice among them means little.
 - If the gap that he plans for isn't in sight, the game waits while he finds it, once for each record. That takes about a second for each 100 million miles, so a tenth of a second at mile 4,652,507.
-- Space, ↑ or ↓ turns drafting off, unless it's refused, and makes the plan mine as it then stands. u brings my last plan back and turns drafting off, and camels bought since are spare. If no draft has replaced my plan, u is refused, and drafting stays as it is.
+- Space, ↑ or ↓ turns drafting off, unless it's refused, and makes the plan mine as it then stands. u brings my last plan back and turns drafting off, and any camels that I have beyond that plan's are spare. If it has more than I do by then, it loses them in the order of a sale. If no draft has replaced my plan, u is refused, and drafting stays as it is.
 - After an absence, I'm told what he bought in it. That leaves out what my own keys bought while the game was catching up.
 - The plan's figures, and any others that don't fit their line, are rounded down, as in 1539k or 26G. The log that `l` opens isn't rounded.
 - A faster pace drops back to ordinary at a record gap that needs depots. The clock stops while the help is open.
