@@ -28,14 +28,15 @@ pub fn Plan.camels_on(self, mile: Offset) -> Size { @routes.count(route => route
 // The same herd, with everything left to the guide.
 pub fn Plan.without_depots(self) -> Plan { Plan { routes: List.filled(@routes.size, none) } }
 
-// The same plan for a herd that has grown to this size. The new camels are spare.
+// The same plan for a herd of this size. New camels are spare, and extra ones go as in a sale.
 pub fn Plan.for_herd(self, herd_size: Size) -> Plan {
-  require herd_size >= @routes.size
-  claim result.routes.size == herd_size and result.only_adds_spares_to(self)
+  claim result.routes.size == herd_size
+  claim herd_size < @routes.size or result.only_adds_spares_to(self)
 
-  var grown = self
-  grown.routes.grow_to(herd_size, none)
-  grown
+  var fitted = self
+  while fitted.routes.size > herd_size { _ = fitted.remove_camel() }
+  fitted.routes.grow_to(herd_size, none)
+  fitted
 }
 
 // Whether this is the `earlier` plan, apart from any camels that have joined it as spares.
@@ -48,6 +49,26 @@ pub spec fn Plan.only_adds_spares_to(self, earlier: Plan) -> Bool {
 }
 
 pub fn Plan.add_camel(edit self) { @routes.push(none) }
+
+// Takes out the last spare camel, or else the last on the farthest route. Returns its position.
+pub fn Plan.remove_camel(edit self) -> Size {
+  require not @routes.is_empty()
+
+  var chosen: Size = 0
+  for index, route in @routes {
+    if not goes_before(@routes[chosen], route) { chosen = index }
+  }
+
+  _ = @routes.remove(chosen)
+  chosen
+}
+
+// Whether a camel on this route is given up sooner than one on the other.
+fn goes_before(route: Offset?, other: Offset?) -> Bool {
+  other_mile = other else return false
+  mile = route else return true
+  mile > other_mile
+}
 
 pub fn Plan.place_depot(edit self, mile: Offset) {
   claim @depots.has(mile) and @routes == old @routes
