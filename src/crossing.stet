@@ -18,26 +18,38 @@ pub type Crossing {
   pub readonly piles: List<Pile>,  // one for each mile, including both wells
   pub readonly drawn: Size = 0,
   pub readonly drunk: Size = 0,
+
+  // Camels that were sold while they were out. They finish their trips, but have left the herd.
+  pub readonly sold: List<Camel> = [],
 }
   claim @piles.size == @gap.width + 1
 
   // Every camel is at a well or bound for one, and is never overloaded.
   claim every camel in @camels { fits(camel, @gap.width, @capacity) }
+  claim every camel in @sold { fits(camel, @gap.width, @capacity) }
 
   // Two camels never count on the same jar, and none counts on a jar that isn't there.
   // allow(slow-guard): a gap has a few hundred miles at most, and a herd a few dozen camels.
   claim every mile, pile in @piles {
-    pile.reserved == @camels.sum(camel => taken_at(camel.stops, mile))
+    pile.reserved
+        == @camels.sum(camel => taken_at(camel.stops, mile))
+          + @sold.sum(camel => taken_at(camel.stops, mile))
       and pile.reserved <= pile.jars
   }
 
   // allow(slow-guard): as above.
   claim every mile, pile in @piles {
-    pile.expected == @camels.sum(camel => left_at(camel.stops, mile))
+    pile.expected
+      == @camels.sum(camel => left_at(camel.stops, mile))
+        + @sold.sum(camel => left_at(camel.stops, mile))
   }
 
   // Every jar drawn has been drunk, is being carried or is in the sand.
-  claim @drawn == @drunk + @camels.sum(camel => camel.water) + @piles.sum(pile => pile.jars)
+  claim @drawn
+    == @drunk
+      + @camels.sum(camel => camel.water)
+      + @sold.sum(camel => camel.water)
+      + @piles.sum(pile => pile.jars)
 
   // No camel has got where it is without drinking.
   claim @drunk >= @camels.sum(camel => camel.mile)
@@ -73,6 +85,16 @@ pub fn Crossing.new(gap: Gap, capacity: Size) -> Crossing {
 }
 
 pub fn Crossing.add_camel(edit self) { @camels.push(Camel.resting_at(0)) }
+
+// Takes a camel out of the herd. Returns its position in `sold`, if it has a trip to finish.
+pub fn Crossing.remove_camel(edit self, index: Size) -> Size? {
+  require index < @camels.size
+
+  leaving = @camels.remove(index)
+  if leaving.is_resting() { return none }
+  @sold.push(leaving)
+  @sold.size - 1
+}
 
 pub fn Crossing.raise_capacity(edit self, capacity: Size) {
   require capacity >= @capacity
@@ -140,7 +162,9 @@ pub fn Crossing.pass_hour(edit self) {
   claim @gap == old @gap and @capacity == old @capacity and @drawn == old @drawn
   claim @camels.size == (old @camels).size
   claim every index, camel in @camels { camel.is_hour_after((old @camels)[index]) }
-  claim @drunk == old @drunk + (old @camels).count(camel => not camel.is_resting())
+  claim @sold.size == (old @sold).size
+  claim every index, camel in @sold { camel.is_hour_after((old @sold)[index]) }
+  claim @drunk == old @drunk + (old self).camels_out()
   claim @stock() == (old self).stock()
   claim @jars_set_aside() + @drunk <= (old self).jars_set_aside() + old @drunk
 
@@ -148,6 +172,12 @@ pub fn Crossing.pass_hour(edit self) {
     invariant every later in index..@camels.size { @camels[later] == (old @camels)[later] }
 
     if not @camels[index].is_resting() { @walk(index) }
+  }
+
+  for index in 0..@sold.size {
+    invariant every later in index..@sold.size { @sold[later] == (old @sold)[later] }
+
+    if not @sold[index].is_resting() { @walk_sold(index) }
   }
 }
 
@@ -162,24 +192,48 @@ fn Crossing.walk(edit self, index: Size) {
 
   @drunk += 1
   stop = @camels[index].walk() else return
-  pile = @piles[stop.mile]
-  @piles[stop.mile] = Pile {
-    jars: pile.jars - stop.jars_taken() + stop.jars_left(),
-    reserved: pile.reserved - stop.jars_taken(),
-    expected: pile.expected - stop.jars_left(),
+  @piles[stop.mile] = @piles[stop.mile].after(stop)
+}
+
+fn Crossing.walk_sold(edit self, index: Size) {
+  require index < @sold.size and not @sold[index].is_resting()
+  claim @drunk == old @drunk + 1
+  claim @stock() == (old self).stock() and @jars_set_aside() < (old self).jars_set_aside()
+  claim @sold[index].is_hour_after((old @sold)[index])
+  claim @sold == (old @sold).with_item_at(index, @sold[index])
+
+  @drunk += 1
+  stop = @sold[index].walk() else return
+  @piles[stop.mile] = @piles[stop.mile].after(stop)
+}
+
+// The pile once a camel has made this stop at it.
+fn Pile.after(self, stop: Stop) -> Pile {
+  Pile {
+    jars: @jars - stop.jars_taken() + stop.jars_left(),
+    reserved: @reserved - stop.jars_taken(),
+    expected: @expected - stop.jars_left(),
   }
 }
 
 // Whether the shuttling is over, and the herd has set out for the far well.
 pub fn Crossing.has_herd_left(self) -> Bool { @camels.any(camel => camel.destination() != 0) }
 
-// Whether every camel is at or bound for the same well.
+// Whether the whole herd is at or bound for the same well.
 pub spec fn Crossing.is_herd_together(self) -> Bool {
   @camels.all(camel => camel.destination() == 0)
     or @camels.all(camel => camel.destination() == @gap.width)
 }
 
-pub spec fn Crossing.is_anyone_out(self) -> Bool { @camels.any(camel => not camel.is_resting()) }
+pub fn Crossing.is_sold_camel_out(self) -> Bool { @sold.any(camel => not camel.is_resting()) }
+
+pub spec fn Crossing.is_anyone_out(self) -> Bool {
+  @camels.any(camel => not camel.is_resting()) or @is_sold_camel_out()
+}
+
+pub spec fn Crossing.camels_out(self) -> Int {
+  @camels.count(camel => not camel.is_resting()) + @sold.count(camel => not camel.is_resting())
+}
 
 // The jars at each mile that nobody counts on, including those that are on their way.
 pub spec fn Crossing.stock(self) -> [Int] {
@@ -190,10 +244,12 @@ pub spec fn Crossing.stock(self) -> [Int] {
 pub spec fn Crossing.jars_set_aside(self) -> Int {
   claim result >= 0
 
-  @camels.sum(camel => camel.water) + @piles.sum(pile => pile.reserved)
+  @camels.sum(camel => camel.water)
+    + @sold.sum(camel => camel.water)
+    + @piles.sum(pile => pile.reserved)
 }
 
-// Whether the whole herd is resting at the far well.
+// Whether the whole herd is resting at the far well, and no sold camel is still out.
 pub fn Crossing.is_finished(self) -> Bool {
-  @camels.all(camel => camel.is_resting() and camel.mile == @gap.width)
+  @camels.all(camel => camel.is_resting() and camel.mile == @gap.width) and not @is_sold_camel_out()
 }

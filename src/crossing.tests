@@ -58,3 +58,28 @@ test "a trip that ends in the sand, leaves the gap or overloads the camel is ref
   expect not crossing.send(0, 16, [stop(15, 1, 1), stop(14, 0, 0)])
   expect crossing.send(0, 14, [stop(14, 0, 0)])
 }
+
+test "a camel that's sold at the well goes at once" {
+  var crossing = crossing_with(2)
+  expect crossing.remove_camel(0) is none and crossing == crossing_with(1)
+}
+
+test "a camel that's sold while it's out delivers its jars and comes home" {
+  var crossing = crossing_with(2)
+  expect crossing.send(0, 12, stocking)
+  crossing.wait(each(0..10))
+  expect crossing.remove_camel(0) == 0 and crossing.camels.size == 1
+  crossing.wait(10)
+  expect crossing.sold == [Camel.resting_at(0)]
+  expect crossing.piles[5] == Pile { jars: 2 } and crossing.drunk == 10
+}
+
+test "nobody else can count on a sold camel's jars" {
+  var crossing = crossing_with(2)
+  expect crossing.send(0, 12, stocking)
+  crossing.wait(10)
+  expect crossing.send(1, 12, going_over) and crossing.remove_camel(1) == 0
+  expect not crossing.send(0, 12, going_over)
+  crossing.wait(14)
+  expect crossing.sold == [Camel.resting_at(14)] and crossing.piles[5] == Pile {}
+}

@@ -11,13 +11,22 @@ pub data Guide {
   // How far apart the guide puts depots. It's fixed for the whole gap, so that buying saddles
   // doesn't move them away from the jars that are already there.
   stride: Offset,
-  leading: Size? = none,  // a position in the herd
+  leading: Size? = none,       // a position in the herd
+  leading_sold: Size? = none,  // or among the sold camels
 }
 
 pub fn Guide.for_capacity(capacity: Size) -> Guide {
   require capacity >= 3
 
   Guide { stride: capacity / 3 }
+}
+
+// Keeps the guide with his camel, now that the one at `index` has left the herd. `sold_index` is
+// that one's position among the sold camels, if it's out.
+pub fn Guide.note_sale(edit self, index: Size, sold_index: Size?) {
+  led = @leading else return
+  if led == index { (@leading, @leading_sold) = (none, sold_index) }
+  if led > index { @leading = led - 1 }
 }
 
 // The position in `depots` of the one that a camel on this route stocks. If the gap is too narrow
@@ -33,6 +42,7 @@ pub spec fn has_only_departures(now: Crossing, earlier: Crossing) -> Bool {
   now.gap == earlier.gap
     and now.capacity == earlier.capacity
     and now.drunk == earlier.drunk
+    and now.sold == earlier.sold
     and now.piles.map(pile => pile.jars) == earlier.piles.map(pile => pile.jars)
     and now.camels.size == earlier.camels.size
     and every index, camel in now.camels {
@@ -46,11 +56,13 @@ pub fn send_camels(edit crossing: Crossing, plan: Plan, edit guide: Guide) {
   require plan.routes.size >= crossing.camels.size
   proved require guide.stride * 2 < crossing.capacity
   proved require if guide.leading is some(led) { led < crossing.camels.size }
+  proved require if guide.leading_sold is some(led) { led < crossing.sold.size }
   proved require crossing.is_herd_together()
   proved require crossing.has_herd_left() or plan.routes.size == crossing.camels.size
   claim has_only_departures(crossing, old crossing) and guide.stride == old guide.stride
   claim crossing.is_herd_together()
   claim if guide.leading is some(led) { led < crossing.camels.size }
+  claim if guide.leading_sold is some(led) { led < crossing.sold.size }
 
   // Whatever the plan, there's work for at least one camel.
   claim crossing.is_anyone_out() or (old crossing).is_finished()
@@ -61,6 +73,10 @@ pub fn send_camels(edit crossing: Crossing, plan: Plan, edit guide: Guide) {
     or haul.departures_left(crossing) < haul.departures_left(old crossing)
 
   if guide.leading is some(led) and crossing.camels[led].is_resting() { guide.leading = none }
+  if guide.leading_sold is some(led) and crossing.sold[led].is_resting() {
+    guide.leading_sold = none
+  }
+
   if not crossing.camels.any(camel => camel.is_waiting()) { return }
 
   var depots = supply_line.survey(crossing, plan.depots, guide.stride)
@@ -100,7 +116,7 @@ pub fn send_camels(edit crossing: Crossing, plan: Plan, edit guide: Guide) {
     }
   }
 
-  if guide.leading is not none { return }
+  if guide.leading is not none or guide.leading_sold is not none { return }
   index = camel_for_guide(crossing, plan) else return
   for target in reverse 0..depots.size {
     invariant crossing.is_anyone_out() or nearest < target
@@ -170,6 +186,7 @@ fn send_herd_across(edit crossing: Crossing, depots: [Depot]) {
   claim crossing == old crossing or crossing.has_herd_left()
 
   if crossing.camels.any(camel => camel.destination() == 0 and not camel.is_resting()) { return }
+  if crossing.is_sold_camel_out() { return }
   prove crossing.piles.all(pile => pile.expected == 0)
   prove crossing.camels.count(camel => camel.destination() == 0) == crossing.camels.size
   stops = supply_line.crossing_trip(depots, crossing.gap.width, crossing.capacity)

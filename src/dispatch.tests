@@ -55,3 +55,27 @@ test "every small plan gets the herd across, with a camel walking in every hour"
     for second in first..=8 { _ = cross(113, capacity, plan_of([first, second, none])) }
   }
 }
+
+test "the guide stays with his camel through a sale, and the herd waits for it" {
+  var plan = plan_of([none, none]), guide = Guide.for_capacity(8), hours = 0
+  var crossing = Crossing.new(Gap.after(113) else panic("113 is prime"), 8)
+  for _ in plan.routes { crossing.add_camel() }
+  (hour_of_sale, index) = (each(0..44), Size(each(0, 1)))
+  while not crossing.is_finished() {
+    send_camels(edit crossing, plan, edit guide)
+    if hours == hour_of_sale {
+      plan = plan_of([none])
+      guide.note_sale(index, crossing.remove_camel(index))
+    }
+
+    expect (crossing.camels + crossing.sold).count(camel => not camel.is_resting()) == 1
+    crossing.pass_hour()
+    hours += 1
+  }
+}
+
+test "the guide's camel moves up when one before it is sold" {
+  var guide = Guide { stride: 2, leading: 2 }
+  guide.note_sale(0, sold_index: each(none, some(0)))
+  expect guide == Guide { stride: 2, leading: 1 }
+}

@@ -56,6 +56,7 @@ pub type Expedition {
 }
   claim 1 <= @crossing.camels.size <= @plan.routes.size
   claim if @guide.leading is some(led) { led < @crossing.camels.size }
+  claim if @guide.leading_sold is some(led) { led < @crossing.sold.size }
   claim if @quartermaster?.own_plan is some(own) { own.routes.size <= @plan.routes.size }
   claim @guide.stride * 2 < @crossing.capacity and @camped_at <= @hour
   claim every i in 1..@log.size { @log[i - 1].gap.width < @log[i].gap.width }
@@ -149,8 +150,9 @@ pub fn Expedition.is_at_record_gap(self) -> Bool {
 pub fn Expedition.pass_hour(edit self, edit lookout: Lookout) {
   spec gap = (old @crossing).gap
   spec herd = (old @crossing).camels
+  spec sold = (old @crossing).sold
   spec is_record = (old @log).all(record => record.gap.width < gap.width)
-  spec drunk = (old @crossing).drunk + herd.count(camel => not camel.is_resting())
+  spec drunk = (old @crossing).drunk + (old @crossing).camels_out()
   claim @hour == old @hour + 1
 
   // The quartermaster works only at a well, and only at the duties that are on.
@@ -166,14 +168,23 @@ pub fn Expedition.pass_hour(edit self, edit lookout: Lookout) {
   // It stays in its gap or moves on to the very next one.
   claim @crossing.gap == gap or @crossing.gap.start == gap.start + gap.width
 
-  // It moves on just when every camel has reached the far well, so none is left behind.
-  claim (@crossing.gap != gap) == herd.all(camel => camel.is_due_at(gap.width))
+  // It moves on just when the herd has reached the far well, and each sold camel has reached a well
+  // too, so none is left behind.
+  claim (@crossing.gap != gap)
+    == (herd.all(camel => camel.is_due_at(gap.width))
+      and sold.all(camel => camel.is_due_at(0) or camel.is_due_at(gap.width)))
 
   // Until then, each camel that's out keeps to its trip. One that gets home may be sent out again.
   claim if @crossing.gap == gap {
     @crossing.camels.size == herd.size and every index, camel in herd {
       camel.is_resting() or camel.is_due_at(0) or @crossing.camels[index].is_hour_after(camel)
     }
+  }
+
+  // A sold camel keeps to its trip too, and is never sent out again.
+  claim if @crossing.gap == gap {
+    @crossing.sold.size == sold.size
+      and every index, camel in sold { @crossing.sold[index].is_hour_after(camel) }
   }
 
   // Every hour brings the far well nearer.
