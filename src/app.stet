@@ -150,6 +150,8 @@ pub fn App.give(edit self, order: Order) {
 
 table explain(refusal: Refusal) -> Str {
   :too_few_coins     => "You can't afford that yet. Each camel earns a coin for each mile gained."
+  :too_many_coins    => "Your purse couldn't hold what a camel would fetch."
+  :last_camel        => "You can't sell your last camel. The expedition has to go on."
   :no_spare_camel    => "No camel is spare. Buy one, or take one off another route."
   :no_camel_on_route => "No camel shuttles to this mile."
   :already_hired     => "You have a quartermaster already."

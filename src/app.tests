@@ -46,6 +46,7 @@ type Step =
   | play(millis: u8)
   | close(seconds: u8, micros: u16)
   | camel
+  | sale
   | saddles
   | assign(Near)
   | buying
@@ -63,6 +64,7 @@ test "a game that's closed and caught up is the same as one that stayed open" (s
       :play(millis) => twins.play_frame(1ms * millis)
       :close(seconds, micros) => twins.close_one_for(1s * seconds + 1us * micros)
       :camel => order = :buy_camel
+      :sale => order = :sell_camel
       :saddles => order = :buy_saddles
       :assign(mile) => order = :assign_camel(mile)
       :buying => order = :toggle_buying

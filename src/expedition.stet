@@ -17,6 +17,7 @@ import ./sieve
 // All that the player can do. Camels that are out finish their trips whatever is ordered.
 pub type Order =
   | buy_camel
+  | sell_camel
   | buy_saddles
   | toggle_depot(Offset)
   | assign_camel(Offset)
@@ -28,6 +29,8 @@ pub type Order =
 
 pub type Refusal =
   | too_few_coins
+  | too_many_coins
+  | last_camel
   | no_spare_camel
   | no_camel_on_route
   | already_hired
@@ -57,7 +60,6 @@ pub type Expedition {
   claim 1 <= @crossing.camels.size <= @plan.routes.size
   claim if @guide.leading is some(led) { led < @crossing.camels.size }
   claim if @guide.leading_sold is some(led) { led < @crossing.sold.size }
-  claim if @quartermaster?.own_plan is some(own) { own.routes.size <= @plan.routes.size }
   claim @guide.stride * 2 < @crossing.capacity and @camped_at <= @hour
   claim every i in 1..@log.size { @log[i - 1].gap.width < @log[i].gap.width }
 
@@ -288,6 +290,14 @@ fn log_entry(crossing: Crossing, hours: Size) -> Record {
 pub fn Expedition.camel_price(self) -> Size? { prices.of_camel(@plan.herd_size()) }
 pub fn Expedition.saddle_price(self) -> Size? { prices.of_saddles(@crossing.capacity) }
 
+// What a camel would fetch. The last one isn't for sale, since the expedition has to go on.
+pub fn Expedition.sale_price(self) -> Size {
+  if @plan.herd_size() == 1 { fail Refusal.last_camel }
+  price = prices.of_camel_sold(@plan.herd_size()) else fail Refusal.too_many_coins
+  if Size.of(@coins + price) is none { fail Refusal.too_many_coins }
+  price
+}
+
 pub fn Expedition.is_buying(self) -> Bool { @quartermaster?.is_buying else false }
 pub fn Expedition.is_drafting(self) -> Bool { @quartermaster?.is_drafting else false }
 
@@ -301,26 +311,32 @@ pub fn Expedition.obey(edit self, order: Order, edit lookout: Lookout) {
     and @crossing.drunk == (old @crossing).drunk
 
   // No order moves a camel, or changes its water or its trip.
-  claim (old @crossing).camels.is_prefix_of(@crossing.camels)
+  claim order is :sell_camel or (old @crossing).camels.is_prefix_of(@crossing.camels)
 
   // Nothing is spent but by the player, or while buying is on. The same goes for drafting and the
   // plan.
   claim @coins == old @coins
     or order is :buy_camel | :buy_saddles | :hire
+    or (order is :sell_camel and @coins > old @coins)
     or (order is :toggle_buying and @is_buying())
   spec is_own_change =
     order is :toggle_depot(_) | :assign_camel(_) | :release_camel(_) | :restore_plan
-  claim is_own_change or @is_drafting() or @plan.only_adds_spares_to(old @plan)
+  claim is_own_change
+    or order is :sell_camel
+    or @is_drafting()
+    or @plan.only_adds_spares_to(old @plan)
 
   // He doesn't draft over a change that the player makes, and u brings back the plan that he
   // replaced.
   claim if succeeds and is_own_change { not @is_drafting() and @quartermaster?.own_plan is none }
   claim if succeeds and order is :restore_plan {
-    (old @quartermaster)?.own_plan is some(own) and @plan.only_adds_spares_to(own)
+    (old @quartermaster)?.own_plan is some(own)
+      and (own.routes.size > @plan.routes.size or @plan.only_adds_spares_to(own))
   }
 
   match order {
     :buy_camel => @buy_now(Purchase { camels: 1, cost: @affordable(@camel_price()) }, edit lookout)
+    :sell_camel => @sell_camel(edit lookout)
     :buy_saddles =>
       @buy_now(Purchase { saddles: 1, cost: @affordable(@saddle_price()) }, edit lookout)
     :toggle_depot(mile) => {
@@ -375,6 +391,19 @@ fn Expedition.buy_now(edit self, purchase: Purchase, edit lookout: Lookout) {
   claim @is_drafting() or @plan.only_adds_spares_to(old @plan)
 
   buy(purchase, edit @coins, edit @plan, edit @crossing)
+  redraft(edit @quartermaster, edit @plan, @crossing, @guide, @log, edit lookout)
+}
+
+fn Expedition.sell_camel(edit self, edit lookout: Lookout) {
+  @coins += @sale_price()
+  index = @plan.remove_camel()
+
+  // If a camel is waiting to join the herd at the next well, it takes this one's place.
+  if @crossing.camels.size > @plan.herd_size() {
+    @guide.note_sale(index, @crossing.remove_camel(index))
+  }
+
+  if edit @quartermaster is some(hired) { hired.is_buying = false }
   redraft(edit @quartermaster, edit @plan, @crossing, @guide, @log, edit lookout)
 }
 

@@ -107,6 +107,54 @@ test "with both duties off, he changes nothing" {
   expect Expedition { ..his, quartermaster: none } == mine
 }
 
+test "a camel that's sold on the march isn't paid for or logged, but its water is" {
+  var expedition = Expedition.new()
+  expedition.travel_to(89)
+  for _ in 0..each(0..8) { pass_hour(edit expedition) }
+  obey(edit expedition, :sell_camel)
+  expect expedition.coins == 3 * 87 + 40
+
+  expedition.travel_to(97)
+  expect expedition.coins == 3 * 87 + 40 + 2 * 8 and expedition.crossing.camels.size == 2
+  expect expedition.log[4]
+    == Record { gap: gap_after(89), jars_spent: 3 * 8, jars_abandoned: 0, camels: 2, hours: 8 }
+}
+
+test "on the march, a camel that's waiting to join takes the place of one that's sold" {
+  var expedition = nearly_at_113(1000, none)
+  for _ in 0..3 { obey(edit expedition, :buy_camel) }
+
+  // The three that are marching are on the farthest route.
+  for mile in [4, 4, 4, 2, 2, 2] { obey(edit expedition, :assign_camel(mile)) }
+  for _ in 0..3 { obey(edit expedition, :sell_camel) }
+  pass_hour(edit expedition)
+  expect expedition.coins == 1000 - 380 / 2 + 12 and expedition.plan.routes == [2, 2, 2]
+}
+
+test "a camel that's bought after a sale on the march joins at the next well" {
+  var expedition = nearly_at_113(40, none)
+  obey(edit expedition, :sell_camel)
+  obey(edit expedition, :buy_camel)
+  pass_hour(edit expedition)
+  expect expedition.coins == 2 * 4 and expedition.crossing.camels.size == 3
+}
+
+test "the last camel isn't for sale, and carries on alone" {
+  var expedition = Expedition.new()
+  for _ in 0..2 { obey(edit expedition, :sell_camel) }
+  expect obey(edit expedition, :sell_camel) fails :last_camel
+  expedition.travel_to(541)
+  expect expedition.coins == 80 + 539 and expedition.log[6].camels == 1
+}
+
+test "a sale is refused if the purse couldn't hold the price" {
+  var expedition = nearly_at_113(2.pow(56) - 39, none)
+  expect obey(edit expedition, :sell_camel) fails :too_many_coins
+
+  expedition = Expedition { ..expedition, coins: 0, plan: expedition.plan.for_herd(1000) }
+  expect obey(edit expedition, :sell_camel) fails :too_many_coins
+}
+
 // Watches from outside. It sees only where the camels are and what they carry, and keeps its own
 // count of the sand and of the water that has gone.
 type Witness { sand: Map<Int, Int> = Map(), miles_walked: Int = 0 }
@@ -115,20 +163,22 @@ fn Witness.watch_hour(edit self, edit expedition: Expedition) {
   before = copy expedition.crossing
   is_record = expedition.is_at_record_gap()
   pass_hour(edit expedition)
-  expect before.camels.any(walker => not walker.is_resting())
+  walkers = before.camels + before.sold
+  expect walkers.any(walker => not walker.is_resting())
+
+  walkers_now = expedition.crossing.camels + expedition.crossing.sold
+  expect walkers_now.all(walker => walker.water <= expedition.crossing.capacity)
 
   has_arrived = expedition.crossing.gap != before.gap
-  for index, was in before.camels {
+  for index, was in walkers {
     if was.is_resting() { continue }
-    now = expedition.crossing.camels[index]
-    mile = if has_arrived { before.gap.width } else { now.mile }
+    mile = if has_arrived { before.gap.width } else { walkers_now[index].mile }
     expect (mile - was.mile).abs() == 1 and was.water >= 1
-    expect now.water <= expedition.crossing.capacity
     @miles_walked += 1
     if mile == 0 or mile == before.gap.width { continue }
 
     // Jars that were put down in this same hour don't count.
-    taken = now.water - (was.water - 1)
+    taken = walkers_now[index].water - (was.water - 1)
     expect taken <= before.piles[mile].jars
     @sand.get_or_insert(mile, 0) -= taken
     expect (@sand.get(mile) else 0) >= 0
@@ -146,7 +196,7 @@ fn Witness.watch_hour(edit self, edit expedition: Expedition) {
 
 type Near = Int where 1 <= it <= 12
 type Pause = Int where 0 <= it <= 40
-type Step = wait(Pause) | camel | saddles | depot(Near) | assign(Near) | release(Near)
+type Step = wait(Pause) | camel | sale | saddles | depot(Near) | assign(Near) | release(Near)
 
 test "whatever is ordered, and whenever, nobody goes thirsty and the herd gets across" (
   steps: List<Step>,
@@ -161,6 +211,7 @@ test "whatever is ordered, and whenever, nobody goes thirsty and the herd gets a
         continue
       }
       :camel => :buy_camel
+      :sale => :sell_camel
       :saddles => :buy_saddles
       :depot(mile) => :toggle_depot(mile)
       :assign(mile) => :assign_camel(mile)
@@ -214,17 +265,26 @@ fn Stage.expedition(self, edit rng: random.Rng) -> Expedition {
 fn Expedition.meddle(edit self, edit rng: random.Rng) {
   anywhere: Offset = 1 + rng.below(@crossing.gap.width + 3)
   mile = if rng.below(3) == 0 { anywhere } else { rng.choice(@plan.depots) else anywhere }
-  order: Order = match rng.below(40) {
+  order: Order = match rng.below(42) {
     0 => :buy_saddles
     1 | 2 => :buy_camel
     3..=12 => :toggle_depot(mile)
     13..=19 => :release_camel(mile)
+    20 | 21 => :sell_camel
     else => :assign_camel(mile)
   }
 
   herd = copy @crossing.camels
+  were_out = camels_out(@crossing)
   obey(edit self, order) catch Refusal(_) {}
-  expect @crossing.camels[..herd.size] == herd
+  expect order is :sell_camel or @crossing.camels[..herd.size] == herd
+  expect camels_out(@crossing) == were_out
+}
+
+// Each camel that's out, with its water and its trip, whether or not it's been sold.
+fn camels_out(crossing: Crossing) -> List<Text> {
+  walkers = (crossing.camels + crossing.sold).filter(walker => not walker.is_resting())
+  walkers.map(walker => json.encode(walker)).sorted()
 }
 
 test "orders in the middle of a real game's gaps strand nobody, and the herd gets across" (

@@ -17,6 +17,13 @@ pub fn of_camel(herd_size: Size) -> Size? {
   after_rises(80, rises: herd_size - first_herd_size, percent: 50)
 }
 
+// What a camel from a herd of this size fetches: half of what it would cost to buy back.
+pub fn of_camel_sold(herd_size: Size) -> Size? {
+  require herd_size >= 1
+
+  (try of_camel(herd_size - 1)) / 2
+}
+
 pub fn of_saddles(capacity: Size) -> Size? {
   after_rises(400, rises: (capacity - first_capacity) / jars_per_saddle, percent: 100)
 }
@@ -33,4 +40,5 @@ fn after_rises(first_price: Size, rises: Int, percent: Size) -> Size? {
 }
 
 expect [3, 4, 5, 6].map(herd_size => of_camel(Size(herd_size))) == [80, 120, 180, 270]
+expect [2, 3, 4, 5, 8].map(herd_size => of_camel_sold(Size(herd_size))) == [40, 40, 40, 60, 205]
 expect of_saddles(8) == 400 and of_saddles(10) == 800 and of_saddles(1000) is none

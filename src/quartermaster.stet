@@ -7,7 +7,7 @@ pub data Quartermaster {
   is_buying: Bool = false,
   is_drafting: Bool = false,
 
-  // The player's last plan, once a draft has replaced it. It lacks the camels bought since then.
+  // The player's last plan, once a draft has replaced it. It's for the herd as it was then.
   own_plan: Plan? = none,
 }
 

@@ -62,6 +62,15 @@ fn Model.buy(edit self) {
   }
 }
 
+// The plan without a spare camel, or else without one from its farthest route.
+fn without_one_camel(plan: Plan) -> Plan {
+  var routes = copy plan.routes
+  farthest = plan.depots.filter(mile => plan.camels_on(mile) > 0).max()
+  leaving = if routes.has(none) { none } else { farthest }
+  _ = routes.remove(routes.find_last_where(route => route == leaving) else panic("it has no camel"))
+  json.decode<Plan>("\{\"depots\":{json.encode(plan.depots)},\"routes\":{json.encode(routes)}}")
+}
+
 fn Model.draft(edit self) {
   if not @is_drafting { return }
   var gap = @gap
@@ -85,6 +94,13 @@ fn Model.obey(edit self, order: Order) -> Bool {
   match order {
     :hire => return false
     :buy_camel | :buy_saddles => if not @buy_one(order is :buy_camel) { return false }
+    :sell_camel => {
+      if @plan.herd_size() == 1 { return false }
+      @plan = without_one_camel(@plan)
+      if @is_mine { @mine = @plan }
+      @coins += price_of(true, @plan.herd_size(), @capacity) / 2
+      @is_buying = false
+    }
     :toggle_buying => {
       @is_buying = not @is_buying
       @buy()
@@ -98,6 +114,7 @@ fn Model.obey(edit self, order: Order) -> Bool {
     :restore_plan => {
       if @is_mine { return false }
       while @mine.herd_size() < @plan.herd_size() { @mine.add_camel() }
+      while @mine.herd_size() > @plan.herd_size() { @mine = without_one_camel(@mine) }
       @plan = @mine
     }
   }
@@ -118,7 +135,7 @@ fn Model.expect_same_as(self, game: Expedition) {
 
 fn any_order(edit rng: random.Rng) -> Order {
   mile: Offset = 1 + rng.below(8)
-  match rng.below(16) {
+  match rng.below(19) {
     0 => :hire
     1 | 2 => :buy_camel
     3 => :buy_saddles
@@ -127,6 +144,7 @@ fn any_order(edit rng: random.Rng) -> Order {
     6 => :release_camel(mile)
     7 | 8 => :restore_plan
     9..=11 => :toggle_buying
+    12..=14 => :sell_camel
     else => :toggle_drafting
   }
 }

@@ -10,6 +10,7 @@ fn in_mid_crossing() -> Saved {
 
 test "an expedition reads back as it was, at every hour of a crossing" {
   var original = in_mid_crossing()
+  for _ in 0..each(0, 1, 2) { obey(edit original.expedition, :sell_camel) }
   for _ in 0..100 {
     expect json.decode_saved<Saved>(json.encode(original)) == original
     pass_hour(edit original.expedition)
@@ -32,16 +33,28 @@ test "a file that breaks a rule is refused" {
   expect json.decode_saved<Saved>(text.replace(good, bad)) fails json.Error { .. }
 }
 
-test "a file is refused if the player's last plan has more camels than the herd" {
+test "a file is refused if a sold camel breaks a rule" {
+  (good, bad): (Str, Text) = each(
+    (`"sold":[`, `"sold":[{"mile":3},`),           // stranded
+    (`"sold":[`, `"sold":[` + nearly_home + ","),  // with water from nowhere
+    (`"leading_sold":0`, `"leading_sold":1`),
+  )
+  var original = in_mid_crossing()
+  obey(edit original.expedition, :sell_camel)
+  text = json.encode(original)
+  expect text.contains(good)
+  expect json.decode_saved<Saved>(text.replace(good, bad)) fails json.Error { .. }
+}
+
+test "a file is read even if the player's last plan has more camels than the herd" {
   text = json.encode(in_mid_crossing())
   camels = each(3, 4)
   hired = `"quartermaster":{"own_plan":{"routes":[` + List.filled(camels, "null").join(",") + "]}}"
   file = text.replace(`"coins":`, hired + `,"coins":`)
-  if camels == 3 {
-    expect json.decode_saved<Saved>(file).expedition.quartermaster?.own_plan is not none
-  } else {
-    expect json.decode_saved<Saved>(file) fails json.Error { .. }
-  }
+  var resumed = json.decode_saved<Saved>(file).expedition
+  expect resumed.quartermaster?.own_plan?.herd_size() == camels
+  obey(edit resumed, :restore_plan)
+  expect resumed.plan.herd_size() == 3
 }
 
 const at_near_well = `{"mile":0}`
