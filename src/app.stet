@@ -128,6 +128,8 @@ pub fn App.move_cursor_to(edit self, mile: Offset) { @cursor = mile }
 
 pub fn App.give(edit self, order: Order) {
   plan_before = @expedition.plan
+  coins_before = @expedition.coins
+  was_buying = @expedition.is_buying()
   was_drafting = @expedition.is_drafting()
   @notice.clear()
   @expedition.obey(order, edit @lookout) catch refusal {
@@ -135,7 +137,12 @@ pub fn App.give(edit self, order: Order) {
     return
   }
 
-  if order is :restore_plan {
+  if order is :sell_camel {
+    // The herd's size tells apart two sales at the same price.
+    price = (@expedition.coins - coins_before).with_commas()
+    @notice = "Sold a camel for {price} coins. The herd is {@expedition.plan.herd_size()}."
+    if was_buying { @notice.add(" Buying is off.") }
+  } else if order is :restore_plan {
     @notice = "Your plan is back, and drafting is off."
   } else if was_drafting and not @expedition.is_drafting() {
     @notice = "Drafting is off, so the plan is in your hands."

@@ -77,14 +77,32 @@ test "a closed expedition catches up with one that stayed open" with scenarios {
   })
 }
 
+fn save_at_mile_113(coins: Int) {
+  var arrived = Expedition.new()
+  while arrived.crossing.gap.start < 113 { arrived.finish_gap() }
+  file = json.encode(Saved { played_to: Clock.now(), expedition: arrived })
+  io.make_folders("trek")
+  write_file(save_file, file.replace(`"coins":333`, `"coins":` + "{coins}"))
+}
+
+test "sales are there at the next start, and aren't paid again" with scenarios {
+  scenarios.run(main, autostart: false, () => {
+    save_at_mile_113(coins: 1060)
+    first = start_command("trek", has_terminal: true)
+    press(first, "pccccc", " 0 coins")
+    press(first, "xx", " 340 coins")
+    quit(first)
+
+    second = start_command("trek", has_terminal: true)
+    press(second, "", "6 of 6 camels spare")
+    press(second, "", " 340 coins")
+    quit(second)
+  })
+}
+
 test "the hire, the duties and my last plan are there at the next start" with scenarios {
   scenarios.run(main, autostart: false, () => {
-    var arrived = Expedition.new()
-    while arrived.crossing.gap.start < 113 { arrived.finish_gap() }
-    file = json.encode(Saved { played_to: Clock.now(), expedition: arrived })
-    io.make_folders("trek")
-    write_file(save_file, file.replace(`"coins":333`, `"coins":7000`))
-
+    save_at_mile_113(coins: 7000)
     first = start_command("trek", has_terminal: true)
     press(first, "p{up}{up}{right}{right}{up}hdb", "160 jars, 22+ h")
     quit(first)

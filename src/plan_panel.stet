@@ -4,6 +4,7 @@ import extra/term_ui as ui
 import extra/tui { Frame, Style }
 import ./app { App }
 import ./draft { Trial }
+import ./expedition { Expedition }
 import ./figures { short }
 import ./forecast { Forecast, Workload }
 import ./plan { Offset, Plan }
@@ -32,6 +33,9 @@ pub fn show(edit app: App) {
       spare = "{expedition.plan.spare_camels()} of {expedition.plan.herd_size()} camels spare"
       ui.label(spare, align: :right, width: :fill)
     })
+
+    // This goes on the bottom border, since the shop's line has no room for it late in a game.
+    ui.overlay(:below, () => sale_offer(expedition))
   })
 
   if ui.is_pressed(:left) { app.move_cursor(-1) }
@@ -40,6 +44,14 @@ pub fn show(edit app: App) {
   if ui.is_pressed(:char(' ')) { app.give(:toggle_depot(app.cursor)) }
   if ui.is_pressed(:up) { app.give(:assign_camel(app.cursor)) }
   if ui.is_pressed(:down) { app.give(:release_camel(app.cursor)) }
+}
+
+fn sale_offer(expedition: Expedition) {
+  price = expedition.sale_price() catch _ {
+    return ui.label(" [x] can't sell a camel ", style: muted)
+  }
+
+  ui.label(" [x] sell a camel: {price.with_commas()} ")
 }
 
 fn cost(outlook: Forecast) -> Text {

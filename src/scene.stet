@@ -127,15 +127,15 @@ fn draw_depots(edit frame: Frame, edit captions: Captions, camera: Camera, exped
 
 // The herd stands or marches in single file. Shuttles come home by the far side of the road.
 fn draw_camels(edit frame: Frame, camera: Camera, crossing: Crossing, progress: F64) {
-  herd = crossing.camels.filter(camel => camel.is_resting() or camel.destination() != 0)
+  camels = crossing.camels + crossing.sold.filter(camel => not camel.is_resting())
+  herd = camels.filter(camel => camel.is_resting() or camel.destination() != 0)
   if herd.first() is some(leader) {
     nose = camera.column_of(position(leader, progress))
     draw_group(edit frame, nose, heading: 1, count: herd.size, shown: min(herd.size, 3))
   }
 
   for heading in [-1, 1] {
-    shuttles =
-      crossing.camels.filter(camel => camel.heading() == heading and camel.destination() == 0)
+    shuttles = camels.filter(camel => camel.heading() == heading and camel.destination() == 0)
     for group in close_groups(shuttles, camera) {
       nose = camera.column_of(position(group[0], progress))
       draw_group(edit frame, nose, heading, count: group.size, shown: 1)

@@ -38,3 +38,16 @@ test "a wide gap is shown whole" {
 test "camels that are too close to draw apart are counted" {
   expect picture(113, 2)[1].contains("×2")
 }
+
+test "a sold camel is in the picture until it's home" {
+  var expedition = Expedition.new(), frame = Frame.new((80, 8))
+  for mile in [2, 2, 4] { obey(edit expedition, :assign_camel(mile)) }
+  for _ in 0..111 + 2 { pass_hour(edit expedition) }
+  for _ in 0..2 { obey(edit expedition, :sell_camel) }
+  draw(edit frame, expedition, 0.0)
+  expect frame.text() == picture(113, 2).join("\n")
+
+  while expedition.crossing.is_sold_camel_out() { pass_hour(edit expedition) }
+  draw(edit frame, expedition, 0.0)
+  expect frame.text().count(facing_out[0]) + frame.text().count(facing_home[0]) == 1
+}

@@ -24,6 +24,7 @@ const instructions = """
     Space   place a depot there (▲), or take it away
     ↑ ↓     put a camel on the route to that depot, or take one off
     c       buy a camel, which works a route and earns a coin a mile
+    x       sell a camel, spares first, for half the cost of buying it back
     s       buy larger saddles for the whole herd
 
   Your plan is used in every gap. Where it falls short, the guide adds
@@ -33,7 +34,7 @@ const instructions = """
   The hours in red show what's holding you up, and Tab goes there.
 
     h       hire a quartermaster, who works even while you're away
-    b       turn his buying of camels and saddles on or off
+    b       turn his buying of camels and saddles on or off (x ends it)
     d       turn his drafting of plans on or off (Space, ↑ or ↓ ends it)
     u       bring back your own last plan, and turn drafting off
   """
@@ -58,6 +59,7 @@ pub fn show(edit app: App, now: Moment) {
   shop(app.expedition)
 
   if ui.is_pressed(:char('c')) { app.give(:buy_camel) }
+  if ui.is_pressed(:char('x')) { app.give(:sell_camel) }
   if ui.is_pressed(:char('s')) { app.give(:buy_saddles) }
   if ui.is_pressed(:char('h')) { app.give(:hire) }
   if ui.is_pressed(:char('b')) { app.give(:toggle_buying) }
