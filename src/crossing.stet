@@ -32,16 +32,14 @@ pub type Crossing {
   // allow(slow-guard): a gap has a few hundred miles at most, and a herd a few dozen camels.
   claim every mile, pile in @piles {
     pile.reserved
-        == @camels.sum(camel => taken_at(camel.stops, mile))
-          + @sold.sum(camel => taken_at(camel.stops, mile))
+        == @camels.sum(camel => taken_at(camel.stops, mile)) + bookings_at(@sold, mile).taken
       and pile.reserved <= pile.jars
   }
 
   // allow(slow-guard): as above.
   claim every mile, pile in @piles {
     pile.expected
-      == @camels.sum(camel => left_at(camel.stops, mile))
-        + @sold.sum(camel => left_at(camel.stops, mile))
+      == @camels.sum(camel => left_at(camel.stops, mile)) + bookings_at(@sold, mile).left
   }
 
   // Every jar drawn has been drunk, is being carried or is in the sand.
@@ -64,6 +62,36 @@ pub spec fn left_at(stops: [Stop], mile: Int) -> Int {
   stops.sum(stop => if stop.mile == mile { stop.jars_left() } else { 0 })
 }
 
+data Bookings { taken: Int = 0, left: Int = 0 }
+
+// The jars that these camels will take from the sand at this mile, and leave there. It runs on
+// files that nothing has checked, so a total stops at the largest Int, which no pile can match.
+// With plain sums in its place, the prover can't show that a save reads back.
+fn bookings_at(camels: [Camel], mile: Int) -> Bookings {
+  spec most = Int.max_value()
+  claim never panics
+  claim result.taken == min(camels.sum(camel => taken_at(camel.stops, mile)), most)
+  claim result.left == min(camels.sum(camel => left_at(camel.stops, mile)), most)
+
+  var total = Bookings {}
+  for index, camel in camels {
+    invariant total.taken == min(camels[..index].sum(other => taken_at(other.stops, mile)), most)
+    invariant total.left == min(camels[..index].sum(other => left_at(other.stops, mile)), most)
+
+    spec before = total
+    for at, stop in camel.stops {
+      invariant total.taken == min(before.taken + taken_at(camel.stops[..at], mile), most)
+      invariant total.left == min(before.left + left_at(camel.stops[..at], mile), most)
+
+      if stop.mile != mile { continue }
+      total.taken = total.taken.saturating_add(stop.jars_taken())
+      total.left = total.left.saturating_add(stop.jars_left())
+    }
+  }
+
+  total
+}
+
 // Whether the camel's trip stays in the gap, ends at one of its wells and needs no larger saddle.
 fn fits(camel: Camel, width: Size, capacity: Size) -> Bool {
   (camel.destination() == 0 or camel.destination() == width)
@@ -74,7 +102,7 @@ fn fits(camel: Camel, width: Size, capacity: Size) -> Bool {
 
 // However the herd was sent out, a camel that has no water is standing at a well.
 pub proof fn nobody_is_stranded(crossing: Crossing) {
-  claim every camel in crossing.camels {
+  claim every camel in crossing.camels + crossing.sold {
     camel.water > 0 or is_prime(crossing.gap.start + camel.mile)
   }
 }
@@ -89,6 +117,7 @@ pub fn Crossing.add_camel(edit self) { @camels.push(Camel.resting_at(0)) }
 // Takes a camel out of the herd. Returns its position in `sold`, if it has a trip to finish.
 pub fn Crossing.remove_camel(edit self, index: Size) -> Size? {
   require index < @camels.size
+  claim @has_same_camels_out_as(old self)
 
   leaving = @camels.remove(index)
   if leaving.is_resting() { return none }
@@ -232,7 +261,20 @@ pub spec fn Crossing.is_anyone_out(self) -> Bool {
 }
 
 pub spec fn Crossing.camels_out(self) -> Int {
+  claim (result > 0) == @is_anyone_out()
+
   @camels.count(camel => not camel.is_resting()) + @sold.count(camel => not camel.is_resting())
+}
+
+// Whether the same camels are out in both, at the same miles and with the same water and trips.
+pub spec fn Crossing.has_same_camels_out_as(self, other: Crossing) -> Bool {
+  every camel: Camel {
+    camel.is_resting() or @count_of(camel) == other.count_of(camel)
+  }
+}
+
+spec fn Crossing.count_of(self, wanted: Camel) -> Int {
+  @camels.count(camel => camel == wanted) + @sold.count(camel => camel == wanted)
 }
 
 // The jars at each mile that nobody counts on, including those that are on their way.

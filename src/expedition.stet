@@ -167,6 +167,11 @@ pub fn Expedition.pass_hour(edit self, edit lookout: Lookout) {
     @is_buying() or @coins == old @coins + herd.size * gap.width
   }
 
+  // No hour takes a camel, or adds more to the player's wealth than the herd's pay at a well.
+  claim @plan.routes.size >= (old @plan).routes.size
+  claim @wealth()
+    <= (old self).wealth() + if @crossing.gap == gap { 0 } else { herd.size * gap.width }
+
   // It stays in its gap or moves on to the very next one.
   claim @crossing.gap == gap or @crossing.gap.start == gap.start + gap.width
 
@@ -217,6 +222,7 @@ pub fn Expedition.pass_hour(edit self, edit lookout: Lookout) {
       and @crossing.drunk == 0
       and @crossing.piles.all(pile => pile.jars == 0)
       and @crossing.camels.all(camel => camel.mile == 0)
+      and @crossing.sold.is_empty()
       and @crossing.camels.size == @plan.routes.size
   }
 
@@ -228,6 +234,7 @@ pub fn Expedition.pass_hour(edit self, edit lookout: Lookout) {
 
     // Each camel's salt sells for a coin a mile.
     @coins += @crossing.camels.size * @crossing.gap.width
+    prove @coins == old @coins + herd.size * gap.width
     @crossing = camp_before(@crossing.gap.next(), @crossing.capacity, @plan)
     @camped_at = @hour
     @wells_reached += 1
@@ -298,6 +305,8 @@ pub fn Expedition.sale_price(self) -> Size {
   price
 }
 
+spec fn Expedition.wealth(self) -> Int { @coins + prices.herd_value(@plan.routes.size) }
+
 pub fn Expedition.is_buying(self) -> Bool { @quartermaster?.is_buying else false }
 pub fn Expedition.is_drafting(self) -> Bool { @quartermaster?.is_drafting else false }
 
@@ -311,7 +320,42 @@ pub fn Expedition.obey(edit self, order: Order, edit lookout: Lookout) {
     and @crossing.drunk == (old @crossing).drunk
 
   // No order moves a camel, or changes its water or its trip.
-  claim order is :sell_camel or (old @crossing).camels.is_prefix_of(@crossing.camels)
+  claim if order is :sell_camel {
+    @crossing.has_same_camels_out_as(old @crossing)
+  } else {
+    (old @crossing).camels.is_prefix_of(@crossing.camels) and @crossing.sold == (old @crossing).sold
+  }
+
+  // A sale takes one camel, and pays half of what one now costs. No other order takes or pays any.
+  spec herd_size = (old @plan).routes.size
+  claim if succeeds and order is :sell_camel {
+    @plan.routes.size == herd_size - 1
+      and @crossing.camels.size == min((old @crossing).camels.size, herd_size - 1)
+      and @camel_price() is some(price)
+      and @coins == old @coins + price / 2
+  } else {
+    @plan.routes.size >= herd_size and @coins <= old @coins
+  }
+
+  // It's refused only for the last camel, or if the purse couldn't hold the price.
+  claim if order is :sell_camel {
+    succeeds
+      == (herd_size > 1
+        and prices.of_camel(herd_size - 1) is some(price)
+        and old @coins + price / 2 <= 1 << 56)
+  }
+
+  // No order adds to the player's wealth, so none that come back to the same herd make a profit.
+  claim @wealth() <= (old self).wealth()
+
+  // A sale turns buying off, leaves drafting as it is, and doesn't make his plan the player's.
+  claim if succeeds and order is :sell_camel {
+    not @is_buying()
+      and @is_drafting() == (old self).is_drafting()
+      and ((old @quartermaster)?.own_plan is none
+        or @quartermaster?.own_plan == (old @quartermaster)?.own_plan)
+      and (@is_drafting() or @plan.is_one_sale_after(old @plan))
+  }
 
   // Nothing is spent but by the player, or while buying is on. The same goes for drafting and the
   // plan.
@@ -330,8 +374,7 @@ pub fn Expedition.obey(edit self, order: Order, edit lookout: Lookout) {
   // replaced.
   claim if succeeds and is_own_change { not @is_drafting() and @quartermaster?.own_plan is none }
   claim if succeeds and order is :restore_plan {
-    (old @quartermaster)?.own_plan is some(own)
-      and (own.routes.size > @plan.routes.size or @plan.only_adds_spares_to(own))
+    (old @quartermaster)?.own_plan is some(own) and @plan == own.for_herd(herd_size)
   }
 
   match order {
@@ -410,6 +453,9 @@ fn Expedition.sell_camel(edit self, edit lookout: Lookout) {
 // This and `redraft` take the expedition's parts, since at a well they run while no camel is out.
 fn buy(purchase: Purchase, edit coins: Size, edit plan: Plan, edit crossing: Crossing) {
   claim plan.only_adds_spares_to(old plan)
+  claim plan.routes.size == (old plan).routes.size + purchase.camels
+  claim (old crossing).has_herd_left()
+    or crossing.camels.size == (old crossing).camels.size + purchase.camels
   claim every index, camel in crossing.camels {
     if index < (old crossing).camels.size {
       camel == (old crossing).camels[index]

@@ -30,7 +30,7 @@ pub fn Plan.without_depots(self) -> Plan { Plan { routes: List.filled(@routes.si
 
 // The same plan for a herd of this size. New camels are spare, and extra ones go as in a sale.
 pub fn Plan.for_herd(self, herd_size: Size) -> Plan {
-  claim result.routes.size == herd_size
+  claim result.routes.size == herd_size and result.depots == @depots
   claim herd_size < @routes.size or result.only_adds_spares_to(self)
 
   var fitted = self
@@ -53,14 +53,31 @@ pub fn Plan.add_camel(edit self) { @routes.push(none) }
 // Takes out the last spare camel, or else the last on the farthest route. Returns its position.
 pub fn Plan.remove_camel(edit self) -> Size {
   require not @routes.is_empty()
+  claim @is_one_sale_after(old self)
+  claim result <= @routes.size and @routes == (old @routes)[..result] + (old @routes)[result + 1..]
 
   var chosen: Size = 0
   for index, route in @routes {
+    invariant every passed in 0..index { not goes_before(@routes[passed], @routes[chosen]) }
+
     if not goes_before(@routes[chosen], route) { chosen = index }
   }
 
   _ = @routes.remove(chosen)
   chosen
+}
+
+// Whether this is the `earlier` plan without one camel. That one was spare, or else none was and it
+// was on the farthest route.
+pub spec fn Plan.is_one_sale_after(self, earlier: Plan) -> Bool {
+  @depots == earlier.depots and any index, gone in earlier.routes {
+    @routes == earlier.routes[..index] + earlier.routes[index + 1..]
+      and if gone is some(farthest) {
+        every route in earlier.routes { route is some(mile) and mile <= farthest }
+      } else {
+        true
+      }
+  }
 }
 
 // Whether a camel on this route is given up sooner than one on the other.

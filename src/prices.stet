@@ -24,6 +24,14 @@ pub fn of_camel_sold(herd_size: Size) -> Size? {
   (try of_camel(herd_size - 1)) / 2
 }
 
+// What a herd of this size would fetch, if it were sold one camel at a time.
+pub spec fn herd_value(herd_size: Int) -> Int {
+  decreases max(herd_size, 0)
+
+  smaller = Size.of(herd_size - 1) else return 0
+  herd_value(smaller) + (of_camel(smaller) else 0) / 2
+}
+
 pub fn of_saddles(capacity: Size) -> Size? {
   after_rises(400, rises: (capacity - first_capacity) / jars_per_saddle, percent: 100)
 }

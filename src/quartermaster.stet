@@ -27,6 +27,7 @@ pub fn Quartermaster.choose_purchase(
   capacity: Size,
 ) -> Purchase {
   claim result.cost <= coins
+  claim result.cost >= prices.herd_value(herd_size + result.camels) - prices.herd_value(herd_size)
   claim @is_buying or result == Purchase {}
 
   var purchase = Purchase {}
