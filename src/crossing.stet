@@ -75,8 +75,9 @@ fn bookings_at(camels: [Camel], mile: Int) -> Bookings {
 
   var total = Bookings {}
   for index, camel in camels {
+    // Both totals cover the camels before this one.
     invariant total.taken == min(camels[..index].sum(other => taken_at(other.stops, mile)), most)
-    invariant total.left == min(camels[..index].sum(other => left_at(other.stops, mile)), most)
+      and total.left == min(camels[..index].sum(other => left_at(other.stops, mile)), most)
 
     spec before = total
     for at, stop in camel.stops {

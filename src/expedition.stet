@@ -118,7 +118,7 @@ pub fn Expedition.new() -> Expedition {
 
 // Returns a crossing of this gap, with the plan's herd resting at the near well.
 pub fn camp_before(gap: Gap, capacity: Size, plan: Plan) -> Crossing {
-  claim result.gap == gap and result.capacity == capacity
+  claim result.gap == gap and result.capacity == capacity and result.sold.is_empty()
   claim result.camels.size == plan.routes.size and result.camels.all(camel => camel.is_waiting())
   claim result.drunk == 0 and result.piles.all(pile => pile.jars == 0)
 
@@ -234,7 +234,6 @@ pub fn Expedition.pass_hour(edit self, edit lookout: Lookout) {
 
     // Each camel's salt sells for a coin a mile.
     @coins += @crossing.camels.size * @crossing.gap.width
-    prove @coins == old @coins + herd.size * gap.width
     @crossing = camp_before(@crossing.gap.next(), @crossing.capacity, @plan)
     @camped_at = @hour
     @wells_reached += 1
@@ -245,6 +244,9 @@ pub fn Expedition.pass_hour(edit self, edit lookout: Lookout) {
       buy(purchase, edit @coins, edit @plan, edit @crossing)
     }
 
+    // The search for the claims about coins is slow without these steps.
+    prove @coins == old @coins + herd.size * gap.width - purchase.cost
+    prove (old self).is_buying() or purchase.cost == 0
     @guide = Guide.for_capacity(@crossing.capacity)
 
     // With the same herd, saddles and gap to plan for as last time, he'd only keep the plan again.
@@ -452,7 +454,7 @@ fn Expedition.sell_camel(edit self, edit lookout: Lookout) {
 
 // This and `redraft` take the expedition's parts, since at a well they run while no camel is out.
 fn buy(purchase: Purchase, edit coins: Size, edit plan: Plan, edit crossing: Crossing) {
-  claim plan.only_adds_spares_to(old plan)
+  claim plan.only_adds_spares_to(old plan) and crossing.sold == (old crossing).sold
   claim plan.routes.size == (old plan).routes.size + purchase.camels
   claim (old crossing).has_herd_left()
     or crossing.camels.size == (old crossing).camels.size + purchase.camels
