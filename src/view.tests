@@ -12,6 +12,7 @@ const up = "\x1b[A"
 const down = "\x1b[B"
 const right = "\x1b[C"
 const left = "\x1b[D"
+const escape = "\x1b"
 
 const start = Moment.from_ms(1_800_000_000_000)
 
@@ -581,4 +582,27 @@ test "nothing that a sale adds is cut off at 80 by 24" {
   // A camel has no price with a herd of more than 87.
   var player = late_player(113, capacity: 8, figure: 10.pow(15), herd_size: each(2, 35, 88, 89))
   for key in "hbxxx".chars { expect not player.press("{key}").contains("…") }
+}
+
+// A game that had just reached mile 113 with 24 coins and no plan, opened after this absence.
+fn plain_game_after(absence: Duration) -> Player {
+  var player = player_with(24)
+  player.come_back_after(absence)
+  player
+}
+
+test "Esc gives up the rest of an absence while a notice is shown" {
+  (key, notice, camels): (Str, Str, Int) =
+    each(("x", "Sold a camel", 2), ("b", "no quartermaster", 3))
+  var player = plain_game_after(24h * 60)
+  expect player.press(key).contains(notice) and player.wait(1).contains(notice)
+  hour = player.app.expedition.hour
+  _ = player.press(escape)
+  expect not player.wait(3).contains("Catching up")
+  expect player.app.expedition.hour == hour + 12
+  expect player.app.expedition.plan.herd_size() == camels
+
+  player.come_back_after(0s)
+  _ = player.wait(1)
+  expect player.app.expedition.hour == hour + 16
 }
