@@ -606,3 +606,19 @@ test "Esc gives up the rest of an absence while a notice is shown" {
   _ = player.wait(1)
   expect player.app.expedition.hour == hour + 16
 }
+
+const all_keys: List<Text> = "cxshbdu+-pl? \t\r".chars.map(key => "{key}") + [up, down, left, right]
+
+type KeyIndex = Int where 0 <= it < all_keys.size
+
+test "after any keys, Esc closes a dialog, or else gives up the hours that are left" (
+  keys: List<KeyIndex>,
+) {
+  var player = player_with(7000)
+  player.come_back_after(24h)
+  for key in keys { _ = player.press(all_keys[key]) }
+  before = player.app
+  _ = player.press(escape)
+  expect player.app.dialog is none and player.app.expedition == before.expedition
+  expect player.app.timekeeper.hours_due() == if before.dialog is none { 0 } else { 345_600 }
+}
