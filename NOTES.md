@@ -47,7 +47,8 @@ None.
 - After an absence, I'm told what he bought in it. That leaves out what my own keys bought while the game was catching up.
 - The plan's figures, and any others that don't fit their line, are rounded down, as in 1539k or 26G. The log that `l` opens isn't rounded.
 - A faster pace drops back to ordinary at a record gap that needs depots. The clock stops while the help is open.
-- While the program is closed, time passes at the ordinary pace, even if it was paused. Catching up takes about half a second for each day away, and Esc gives up the rest. Setting the computer's clock back passes no time.
+- While the program is closed, time passes at the ordinary pace, even if it was paused. Catching up takes about half a second for each day away. Setting the computer's clock back passes no time.
+- Esc gives up the hours that are left to catch up, whatever notice is shown. In the log or the help, it only closes that.
 - The expedition is saved every 2 seconds, at Ctrl-Z and at the end. A save that fails is reported, and the game goes on.
 - After a signal, the game saves and then waits up to 4 seconds for a frozen terminal. If that stays frozen, the game ends by the signal, and the terminal may need a `reset`. Ending takes about 10 seconds if it's stuck in Ctrl-Z, or has a failed save to report.
 - A file that can't be read, or that breaks a rule, is left alone and the program doesn't start. Only one copy of the program can open a folder.

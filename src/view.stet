@@ -68,6 +68,7 @@ pub fn show(edit app: App, now: Moment) {
   if ui.is_pressed(:char('+')) or ui.is_pressed(:char('=')) { app.timekeeper.speed_up() }
   if ui.is_pressed(:char('-')) { app.timekeeper.slow_down() }
   if ui.is_pressed(:char('p')) { app.timekeeper.is_paused = not app.timekeeper.is_paused }
+  if app.timekeeper.hours_due() > 0 and ui.is_pressed(:escape) { app.timekeeper.forget_hours_due() }
   if ui.is_pressed(:char('l')) { app.dialog = :log(0) }
   if ui.is_pressed(:char('?')) { app.dialog = :help }
   if ui.is_pressed(:char('q')) { ui.quit() }
@@ -95,7 +96,6 @@ fn header(expedition: Expedition, timekeeper: Timekeeper) {
 
 fn status_line(edit app: App) {
   if app.notice.is_empty() and app.timekeeper.hours_due() > 0 {
-    if ui.is_pressed(:escape) { app.timekeeper.forget_hours_due() }
     hours = app.timekeeper.hours_due().with_commas()
     return ui.label(" Catching up: {hours} hours to go. Esc gives them up.", style: highlight)
   }
