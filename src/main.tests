@@ -116,6 +116,28 @@ test "the hire, the duties and my last plan are there at the next start" with sc
   })
 }
 
+test "hours that a pause was holding are played at the next start" with scenarios {
+  scenarios.run(main, autostart: false, () => {
+    save_at_mile_113(coins: 24)
+    _ = tasks.sleep(24h * 10)
+    came_back = Clock.now()
+    first = start_command("trek", has_terminal: true)
+    _ = tasks.sleep(200ms)
+    press(first, "p", "paused")
+    _ = tasks.sleep(4s)
+    quit(first)
+    expect saved_expedition().hour <= 111 + 200_000
+
+    second = start_command("trek", has_terminal: true)
+    _ = tasks.sleep(5s)
+    quit(second)
+
+    // The clock is read once a frame, so the last hour may be left for the next start.
+    due = 111 + 3_456_000 + (Clock.now() - came_back - 4s) / 250ms
+    expect due - 1 <= saved_expedition().hour <= due
+  })
+}
+
 test "a crash, a power cut or a bad disk leaves the old save or the new one" with scenarios {
   scenarios.run(main, autostart: false, () => {
     quit(start_with_route())

@@ -622,3 +622,27 @@ test "after any keys, Esc closes a dialog, or else gives up the hours that are l
   expect player.app.dialog is none and player.app.expedition == before.expedition
   expect player.app.timekeeper.hours_due() == if before.dialog is none { 0 } else { 345_600 }
 }
+
+test "a pause and the help hold the hours that are left, and Esc gives them up in a pause" {
+  var player = plain_game_after(24h * 60)
+  _ = player.wait(1)
+  paused = player.press("p")
+  expect paused.contains("Catching up: 20,686,004 hours to go.") and player.wait(4) == paused
+  _ = player.press("p")
+  expect player.wait(1).contains("20,636,008 hours to go")
+
+  _ = player.press("?")
+  _ = player.wait(4)
+  expect player.press(escape).contains("20,636,008 hours to go")
+  expect player.wait(1).contains("20,586,012 hours to go")
+
+  for key in ["p", escape, "p"] { _ = player.press(key) }
+  _ = player.wait(2)
+  expect player.app.expedition.hour == 111 + 150_000 + 8
+}
+
+test "the hours that are left stay on the screen while I mend my plan" {
+  var player = plain_game_after(24h)
+  screen = player.press("p{down}")
+  expect screen.contains("No camel shuttles") and screen.contains("345,600 hours to go")
+}
