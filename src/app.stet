@@ -25,6 +25,7 @@ pub type App {
   pub dialog: Dialog? = none,
   pub notice: Text = "",  // shown for a few seconds, on one line or two
 }
+  claim every method except [tick] { @expedition.hour == (old @expedition).hour }
 
 pub fn App.begin(now: Moment) -> App {
   var app = App.resume(Saved { played_to: now, expedition: Expedition.new() }, now)
@@ -63,6 +64,11 @@ pub fn App.tick(edit self, now: Moment) {
   claim if is_running { @time_at_hour_zero() == (old self).time_at_hour_zero() }
   claim if is_running and @expedition.hour != (old @expedition).hour + hours_per_frame {
     0s <= now - @timekeeper.played_to() < hour_length
+  }
+
+  // In a pause or the help, no hour is played, added or lost.
+  claim if (old @timekeeper).is_paused or old @dialog is some(:help) {
+    @expedition == old @expedition and @timekeeper.hours_due() == (old @timekeeper).hours_due()
   }
 
   herd_size = @expedition.plan.herd_size()

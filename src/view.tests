@@ -646,3 +646,107 @@ test "the hours that are left stay on the screen while I mend my plan" {
   screen = player.press("p{down}")
   expect screen.contains("No camel shuttles") and screen.contains("345,600 hours to go")
 }
+
+table Stroke | bytes: Str {
+  pause      | "p"
+  help       | "?"
+  log        | "l"
+  enter      | "\r"
+  escape     | "\x1b"
+  camel      | "c"
+  sale       | "x"
+  saddles    | "s"
+  buying     | "b"
+}
+
+// The long one takes two frames to play.
+table Absence | hours: Int {
+  brief       | 21
+  short       | 400
+  long        | 50_400
+}
+
+// A frame of up to 5 seconds is no absence.
+type FrameHours = Int where 1 <= it <= 20
+
+type Step = frame(FrameHours) | press(Stroke) | close(Absence?) | suspend(Absence)
+
+// A player who keeps their own account of the game, by the rules in NOTES.md.
+type Auditor {
+  player: Player,
+  hours_owed: Int = 0,
+  is_paused: Bool = false,
+  dialog: Stroke? = none,
+}
+
+fn Auditor.is_held(self) -> Bool { @is_paused or @dialog is some(:help) }
+
+fn Auditor.play_frame(edit self, hours: Int) {
+  before = @player.app.expedition
+  @player.now += 250ms * hours
+  @player.session.advance(250ms * hours)
+  _ = @player.frame()
+  after = @player.app.expedition
+  if @is_held() {
+    expect after == before
+    return
+  }
+
+  @hours_owed += hours
+  expect after.hour - before.hour == min(@hours_owed, 50_000)
+  @hours_owed -= after.hour - before.hour
+}
+
+fn Auditor.press(edit self, stroke: Stroke) {
+  hour = @player.app.expedition.hour
+  _ = @player.press(stroke.bytes)
+  expect @player.app.expedition.hour == hour
+  if @dialog is not none {
+    if stroke is :enter | :escape { @dialog = none }
+  } else if stroke is :help | :log {
+    @dialog = stroke
+  } else if stroke is :pause {
+    @is_paused = not @is_paused
+  } else if stroke is :escape {
+    @hours_owed = 0
+  }
+}
+
+fn Auditor.follow(edit self, step: Step) {
+  match step {
+    :frame(hours) => @play_frame(hours)
+    :press(stroke) => @press(stroke)
+    :close(absence) => {
+      hours = absence?.hours else 0
+      _ = @player.press("q")
+      @player.come_back_after(250ms * hours)
+      (@is_paused, @dialog) = (false, none)
+      @hours_owed += hours
+    }
+    :suspend(absence) => {
+      // The game wakes at the next step, which may be a key.
+      @player.now += 250ms * absence.hours
+      if not @is_held() { @hours_owed += absence.hours }
+    }
+  }
+}
+
+test "each hour away is played once unless I give it up, and none in a pause or the help" (
+  steps: [Step; 24],
+) {
+  var auditor = Auditor { player: plain_game_after(0s) }
+  for step in steps { auditor.follow(step) }
+  auditor.follow(:frame(1))
+  expect auditor.player.app.timekeeper.hours_due() == auditor.hours_owed
+}
+
+test "a key that's read before the first frame after Ctrl-Z comes after the time away" {
+  (before, after, hours_left): (Str, Str, Int) =
+    each(("", escape, 0), ("", "p", 80), ("", "?", 80), ("p", "p", 0), ("?", "\r", 0))
+  var player = plain_game_after(0s)
+  _ = player.press(before)
+  player.now += 20s
+  _ = player.press(after)
+  player.app.tick(player.now)
+  expect player.app.expedition.hour == 111 and player.app.timekeeper.hours_due() == hours_left
+}
