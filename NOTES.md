@@ -16,6 +16,8 @@ None.
 10. What he does depends on the hours played and my orders, and never on the pace or on whether the program was open.
 11. Each sale takes exactly one camel, and pays exactly once.
 12. Buying and selling camels, back to the herd that I began with, never makes a profit. What they earn at wells in between is no part of that.
+13. No hour is played while the game is paused or the help is open.
+14. Each hour away is played exactly once, unless I give it up with Esc, and then it's never played.
 
 ## Other rules
 - An expedition starts at mile 2 with 3 camels that carry 8 jars each. A camel walks a mile an hour, and four hours pass each second at the ordinary pace.
@@ -46,9 +48,11 @@ None.
 - Space, ↑ or ↓ turns drafting off, unless it's refused, and makes the plan mine as it then stands. u brings my last plan back and turns drafting off, and any camels that I have beyond that plan's are spare. If it has more than I do by then, it loses them in the order of a sale. If no draft has replaced my plan, u is refused, and drafting stays as it is.
 - After an absence, I'm told what he bought in it. That leaves out what my own keys bought while the game was catching up.
 - The plan's figures, and any others that don't fit their line, are rounded down, as in 1539k or 26G. The log that `l` opens isn't rounded.
-- A faster pace drops back to ordinary at a record gap that needs depots. The clock stops while the help is open.
+- A faster pace drops back to ordinary at a record gap that needs depots.
+- A pause or the help adds no hours, and holds any that are left to catch up. They're played when I carry on, or at the next start. The log doesn't stop the clock.
+- The main screen says how many hours are left to catch up, in a pause and below a notice too.
 - While the program is closed, time passes at the ordinary pace, even if it was paused. Catching up takes about half a second for each day away. Setting the computer's clock back passes no time.
-- Esc gives up the hours that are left to catch up, whatever notice is shown. In the log or the help, it only closes that.
+- Esc gives up the hours that are left to catch up, even in a pause, and whatever notice is shown. In the log or the help, it only closes that.
 - The expedition is saved every 2 seconds, at Ctrl-Z and at the end. A save that fails is reported, and the game goes on.
 - After a signal, the game saves and then waits up to 4 seconds for a frozen terminal. If that stays frozen, the game ends by the signal, and the terminal may need a `reset`. Ending takes about 10 seconds if it's stuck in Ctrl-Z, or has a failed save to report.
 - A file that can't be read, or that breaks a rule, is left alone and the program doesn't start. Only one copy of the program can open a folder.

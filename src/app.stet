@@ -57,6 +57,18 @@ pub fn App.to_saved(self) -> Saved {
   Saved { played_to: @timekeeper.played_to(), expedition: @expedition }
 }
 
+// A pause or the help stops the clock, and holds any hours that are left to catch up.
+fn App.is_held(self) -> Bool { @timekeeper.is_paused or @dialog is some(:help) }
+
+fn App.read_clock(edit self, now: Moment) {
+  if @is_held() { @timekeeper.skip_to(now) } else { @timekeeper.read_clock(now) }
+}
+
+// If the program has been suspended since the last frame, this counts that time. It plays none.
+pub fn App.wake(edit self, now: Moment) {
+  if @timekeeper.was_away_until(now) { @read_clock(now) }
+}
+
 pub fn App.tick(edit self, now: Moment) {
   // An hour is played for each hour's worth of time that's marked as played, so none is lost or
   // played twice. It stops short of the present only when a frame's limit has been reached.
@@ -73,7 +85,7 @@ pub fn App.tick(edit self, now: Moment) {
 
   herd_size = @expedition.plan.herd_size()
   capacity = @expedition.crossing.capacity
-  if @dialog is some(:help) { @timekeeper.skip_to(now) } else { @timekeeper.read_clock(now) }
+  @read_clock(now)
   for _ in 0..hours_per_frame {
     invariant if is_running {
       @timekeeper.gained == 0s
@@ -81,7 +93,7 @@ pub fn App.tick(edit self, now: Moment) {
         and @time_at_hour_zero() == (old self).time_at_hour_zero()
     }
 
-    if @timekeeper.take_hours(1) == 0 { break }
+    if @is_held() or @timekeeper.take_hours(1) == 0 { break }
     @expedition.pass_hour(edit @lookout)
 
     // A record gap that needs depots is worth watching, and planning for.

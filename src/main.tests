@@ -123,7 +123,7 @@ test "hours that a pause was holding are played at the next start" with scenario
     came_back = Clock.now()
     first = start_command("trek", has_terminal: true)
     _ = tasks.sleep(200ms)
-    press(first, "p", "paused")
+    first.type_text("p")
     _ = tasks.sleep(4s)
     quit(first)
     expect saved_expedition().hour <= 111 + 200_000

@@ -42,6 +42,8 @@ pub fn Timekeeper.drop_to_ordinary(edit self) {
   @gained = 0s
 }
 
+pub fn Timekeeper.was_away_until(self, now: Moment) -> Bool { now - @last_reading > longest_frame }
+
 // An absence passes at the ordinary pace, and a clock that has been set back passes no time.
 pub fn Timekeeper.read_clock(edit self, now: Moment) {
   passed = now - @last_reading

@@ -43,21 +43,34 @@ const instructions = """
 pub fn show(edit app: App, now: Moment) {
   if ui.every("frame", frame_time) { app.tick(now) }
 
+  // After Ctrl-Z, a key may be read before the next frame.
+  ui.intercept_keys(_ => {
+    app.wake(now)
+    false
+  })
+
+  // The timer is named after the notice, so a new notice gets its full time.
+  if not app.notice.is_empty() and ui.after(app.notice, notice_time) { app.notice.clear() }
+
+  var lines = message_lines(app)
+  last_line = lines.pop()
   header(app.expedition, app.timekeeper)
   ui.column(height: :percent(34), () => {
     ui.canvas((edit frame) => {
       scene.draw(edit frame, app.expedition, app.timekeeper.hour_progress())
     })
 
-    // The status line has only one row, so a notice of two lines takes another from the sky.
-    if app.notice.cut('\n') is (first_line, some(_)) { notice_line(first_line) }
+    // The status line has only one row, so any other lines take theirs from the sky.
+    for line in lines { message_line(line) }
   })
 
-  status_line(edit app)
+  if last_line is some(line) { message_line(line) } else { activity_line(app.expedition) }
   plan_panel.show(edit app)
   log_view.show_latest(app.expedition.log, footer: () => quartermaster_line(app.expedition))
   shop(app.expedition)
 
+  // Esc is always listened for, since `wake` may find hours to give up only as it arrives.
+  if ui.is_pressed(:escape) and app.timekeeper.hours_due() > 0 { app.timekeeper.forget_hours_due() }
   if ui.is_pressed(:char('c')) { app.give(:buy_camel) }
   if ui.is_pressed(:char('x')) { app.give(:sell_camel) }
   if ui.is_pressed(:char('s')) { app.give(:buy_saddles) }
@@ -68,7 +81,6 @@ pub fn show(edit app: App, now: Moment) {
   if ui.is_pressed(:char('+')) or ui.is_pressed(:char('=')) { app.timekeeper.speed_up() }
   if ui.is_pressed(:char('-')) { app.timekeeper.slow_down() }
   if ui.is_pressed(:char('p')) { app.timekeeper.is_paused = not app.timekeeper.is_paused }
-  if app.timekeeper.hours_due() > 0 and ui.is_pressed(:escape) { app.timekeeper.forget_hours_due() }
   if ui.is_pressed(:char('l')) { app.dialog = :log(0) }
   if ui.is_pressed(:char('?')) { app.dialog = :help }
   if ui.is_pressed(:char('q')) { ui.quit() }
@@ -94,25 +106,24 @@ fn header(expedition: Expedition, timekeeper: Timekeeper) {
   })
 }
 
-fn status_line(edit app: App) {
-  if app.notice.is_empty() and app.timekeeper.hours_due() > 0 {
-    hours = app.timekeeper.hours_due().with_commas()
-    return ui.label(" Catching up: {hours} hours to go. Esc gives them up.", style: highlight)
+fn message_lines(app: App) -> List<Text> {
+  var lines = List<Text>()
+  for line in app.notice.lines() { lines.push(line) }
+  hours = app.timekeeper.hours_due()
+  if hours > 0 {
+    lines.push("Catching up: {hours.with_commas()} hours to go. Esc gives them up.")
   }
 
-  if app.notice.is_empty() {
-    return ui.with_size(height: :fixed(1), (room, _) => {
-      ui.label(activity(app.expedition, detail_for(activity(app.expedition, :exact), room)))
-    })
-  }
-
-  notice_line(app.notice.cut('\n').1 else app.notice)
-
-  // The timer is named after the notice, so a new notice gets its full time.
-  if ui.after(app.notice, notice_time) { app.notice.clear() }
+  lines
 }
 
-fn notice_line(text: Str) { ui.label(" {text}", style: highlight) }
+fn message_line(text: Str) { ui.label(" {text}", style: highlight) }
+
+fn activity_line(expedition: Expedition) {
+  ui.with_size(height: :fixed(1), (room, _) => {
+    ui.label(activity(expedition, detail_for(activity(expedition, :exact), room)))
+  })
+}
 
 fn activity(expedition: Expedition, detail: Detail) -> Text {
   crossing = expedition.crossing
