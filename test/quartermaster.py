@@ -1,48 +1,10 @@
 #!/usr/bin/env python3
 """Times the quartermaster's work in the built program, $PROGRAM, early and late in a game."""
-import datetime
-import json
 import os
 import sys
 
 sys.dont_write_bytecode = True
-from terminal_game import Game, new_folder, read_save
-
-# The wells at which the record gaps start, from a published table (OEIS A002386).
-RECORD_WELLS = [
-    2, 3, 7, 23, 89, 113, 523, 887, 1129, 1327, 9551, 15_683, 19_609, 31_397, 155_921, 360_653,
-    370_261, 492_113, 1_349_533, 1_357_201, 2_010_733, 4_652_353,
-]
-
-
-def write_save(folder, expedition, hours_ago=0):
-    played_to = datetime.datetime.now(datetime.timezone.utc) - datetime.timedelta(hours=hours_ago)
-    saved = {"played_to": played_to.strftime("%Y-%m-%dT%H:%M:%S.%fZ"), "expedition": expedition}
-    with open(f"{folder}/expedition.json", "w") as file:
-        json.dump(saved, file)
-
-
-def old_save(well, width, camels, capacity, coins):
-    """Returns a folder with a save from before the quartermaster. One camel is nearly home."""
-    last_mile = {"mile": 1, "water": 1, "stops": [{"mile": 0, "arrives_with": 0, "leaves_with": 0}]}
-    figures = {"jars_spent": 500, "jars_abandoned": 0, "camels": 3, "hours": 500}
-    folder = new_folder()
-    write_save(folder, {
-        "crossing": {
-            "gap": well,
-            "capacity": capacity,
-            "camels": [{"mile": 0}] * (camels - 1) + [last_mile],
-            "piles": [{}] * (width + 1),
-            "drawn": 2,
-            "drunk": 1,
-        },
-        "plan": {"routes": [None] * camels},
-        "guide": {"stride": capacity // 3},
-        "hour": 1,
-        "coins": coins,
-        "log": [{"gap": earlier, **figures} for earlier in RECORD_WELLS if earlier < well],
-    })
-    return folder
+from terminal_game import Game, old_save, read_save, write_save
 
 
 def cpu_seconds(game):

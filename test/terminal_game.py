@@ -14,11 +14,17 @@ import tempfile
 import termios
 import time
 
-ENTER, UP, DOWN, RIGHT = "\r", "\x1b[A", "\x1b[B", "\x1b[C"
+ENTER, ESCAPE, UP, DOWN, RIGHT = "\r", "\x1b", "\x1b[A", "\x1b[B", "\x1b[C"
 
 # After a signal the game has 5 s to stop. If it doesn't, the runtime tries for 5 s more to say so
 # on the terminal. The rest is for a busy machine.
 SECONDS_TO_END = 12
+
+# The wells at which the record gaps start, from a published table (OEIS A002386).
+RECORD_WELLS = [
+    2, 3, 7, 23, 89, 113, 523, 887, 1129, 1327, 9551, 15_683, 19_609, 31_397, 155_921, 360_653,
+    370_261, 492_113, 1_349_533, 1_357_201, 2_010_733, 4_652_353,
+]
 
 
 class Game:
@@ -68,10 +74,18 @@ class Game:
         if select.select([self.keyboard], [], [], 0.02)[0]:
             self.output += self.decoder.decode(os.read(self.keyboard, 65536))
 
-    def wait_for(self, text, seconds=10):
-        """Waits until the game has caught up, and shows this text."""
+    def watch(self, seconds):
         deadline = time.monotonic() + seconds
-        while text not in (shown := screen(self.output)) or "Catching up" in shown:
+        while time.monotonic() < deadline:
+            self.read_output()
+
+    def wait_for(self, text, seconds=10, is_catching_up=False):
+        """Waits until the game has caught up, or is catching up, and shows this text."""
+        deadline = time.monotonic() + seconds
+        while True:
+            shown = screen(self.output)
+            if text in shown and ("Catching up" in shown) == is_catching_up:
+                return
             assert time.monotonic() < deadline, f"it didn't show {text!r}, but\n{shown}"
             self.read_output()
 
@@ -114,6 +128,36 @@ def new_folder():
 def read_save(folder):
     with open(f"{folder}/expedition.json") as file:
         return json.load(file)
+
+
+def write_save(folder, expedition, hours_ago=0):
+    played_to = datetime.datetime.now(datetime.timezone.utc) - datetime.timedelta(hours=hours_ago)
+    saved = {"played_to": played_to.strftime("%Y-%m-%dT%H:%M:%S.%fZ"), "expedition": expedition}
+    with open(f"{folder}/expedition.json", "w") as file:
+        json.dump(saved, file)
+
+
+def old_save(well, width, camels, capacity, coins):
+    """Returns a folder with a save from before the quartermaster. One camel is nearly home."""
+    last_mile = {"mile": 1, "water": 1, "stops": [{"mile": 0, "arrives_with": 0, "leaves_with": 0}]}
+    figures = {"jars_spent": 500, "jars_abandoned": 0, "camels": 3, "hours": 500}
+    folder = new_folder()
+    write_save(folder, {
+        "crossing": {
+            "gap": well,
+            "capacity": capacity,
+            "camels": [{"mile": 0}] * (camels - 1) + [last_mile],
+            "piles": [{}] * (width + 1),
+            "drawn": 2,
+            "drunk": 1,
+        },
+        "plan": {"routes": [None] * camels},
+        "guide": {"stride": capacity // 3},
+        "hour": 1,
+        "coins": coins,
+        "log": [{"gap": earlier, **figures} for earlier in RECORD_WELLS if earlier < well],
+    })
+    return folder
 
 
 def folder_at_mile_113():
