@@ -12,6 +12,7 @@ import ./saved { Saved }
 const up = "\x1b[A"
 const down = "\x1b[B"
 const right = "\x1b[C"
+const escape = "\x1b"
 const save_file = "trek/expedition.json"
 
 fn screen(game: HostProcess) -> Text {
@@ -135,6 +136,34 @@ test "hours that a pause was holding are played at the next start" with scenario
     // The clock is read once a frame, so the last hour may be left for the next start.
     due = 111 + 3_456_000 + (Clock.now() - came_back - 4s) / 250ms
     expect due - 1 <= saved_expedition().hour <= due
+  })
+}
+
+test "Esc and any key that are read together act as they do one by one" with scenarios {
+  scenarios.run(main, autostart: false, () => {
+    dialog = each("", "l")
+    key = each("cxshbdu+-pl?q \t\r\x03\x1b".chars.map(letter => "{letter}") + [up, down, right])
+    save_at_mile_113(coins: 7000)
+    write_file("twin/expedition.json", read_file(save_file) else panic("nothing was saved"))
+    _ = tasks.sleep(1m)
+
+    together = start_command("trek", has_terminal: true)
+    apart = start_command("twin", has_terminal: true)
+    together.type_text("p{dialog}")
+    apart.type_text("p{dialog}{escape}")
+    _ = tasks.sleep(200ms)
+    together.type_text("{escape}{key}")
+    apart.type_text(key)
+    _ = tasks.sleep(200ms)
+    expect screen(together) == screen(apart) and together.exit_code() == apart.exit_code()
+
+    for game in [together, apart] {
+      game.type_text("q")
+      expect game.wait_for_exit(1s) is not none
+    }
+
+    played_or_left = saved_expedition().hour - 111 + (Clock.now() - saved_game().played_to) / 250ms
+    expect (played_or_left < 240) == (dialog.is_empty() or key == escape)
   })
 }
 
