@@ -60,9 +60,11 @@ fn autosave(folder: io.Folder, edit app: App) {
 
 // Returns when the player quits or a signal comes, even if the terminal is frozen.
 fn run_screen(screen: terminal.Screen, folder: io.Folder, edit app: App) -> ui.Ending {
+  // Keys that are pressed during a slow frame are read together, so Esc and a key look like Alt.
+  options = ui.Options { uses_mouse: false, uses_alt: false }
   snapshot = suspend.Snapshot { saved: app.to_saved() }
   with Latest = take snapshot, ScreenIo = screen.io(), ScreenIo = suspend.SaveFirst { folder } {
-    ui.run(edit app, ui.Options { uses_mouse: false }, (edit draft, edit provider) => {
+    ui.run(edit app, options, (edit draft, edit provider) => {
       with ui.View = edit provider {
         view.show(edit draft, Clock.now())
         autosave(folder, edit draft)
