@@ -750,3 +750,24 @@ test "a key that's read before the first frame after Ctrl-Z comes after the time
   player.app.tick(player.now)
   expect player.app.expedition.hour == 111 and player.app.timekeeper.hours_due() == hours_left
 }
+
+// The same as `plain_game_after`, with a quartermaster who has both duties on.
+fn busy_game_after(absence: Duration) -> Player {
+  var player = player_with(5024)
+  _ = player.press("hbd")
+  player.come_back_after(absence)
+  player
+}
+
+test "the report waits for the log or the help to close, and then gets its five seconds" {
+  var player = busy_game_after(24h * 3)
+  _ = player.wait(1)
+  _ = player.press(each("l", "?"))
+  _ = player.wait(30)
+  _ = player.press("\r")
+  _ = player.catch_up()
+  screen = player.wait(4)
+  expect screen.contains("miles gained, 13 record gaps crossed.")
+  expect screen.contains("The quartermaster bought 28 camels and 14 saddles.")
+  expect not player.wait(1).contains("While you were away")
+}
