@@ -671,12 +671,24 @@ type FrameHours = Int where 1 <= it <= 20
 
 type Step = frame(FrameHours) | press(Stroke) | close(Absence?) | suspend(Absence)
 
+type Tally { miles: Int = 0, records: Int = 0, camels: Int = 0, saddles: Int = 0 }
+
+// The figures of the report on this screen, which are all 0 if it has none.
+fn report_on(screen: Str) -> Tally {
+  lines = screen.lines().filter(line => line.contains("were away:") or line.contains("r bought"))
+  figures = lines.join(" ").words().filter_map(word => word.to_int()) + [0, 0, 0, 0]
+  Tally { miles: figures[0], records: figures[1], camels: figures[2], saddles: figures[3] }
+}
+
 // A player who keeps their own account of the game, by the rules in NOTES.md.
 type Auditor {
   player: Player,
   hours_owed: Int = 0,
   is_paused: Bool = false,
   dialog: Stroke? = none,
+  untold: Tally = Tally {},
+  last_report: Tally = Tally {},
+  report_hours_left: Int = 0,
 }
 
 fn Auditor.is_held(self) -> Bool { @is_paused or @dialog is some(:help) }
@@ -687,9 +699,17 @@ fn Auditor.play_frame(edit self, hours: Int) {
   @player.session.advance(250ms * hours)
   _ = @player.frame()
   after = @player.app.expedition
+  @report_hours_left -= hours
   if @is_held() {
     expect after == before
     return
+  }
+
+  if @hours_owed > 0 {
+    @untold.miles += after.crossing.gap.start - before.crossing.gap.start
+    @untold.records += after.log.size - before.log.size
+    @untold.camels += after.plan.routes.size - before.plan.routes.size
+    @untold.saddles += (after.crossing.capacity - before.crossing.capacity) / 2
   }
 
   @hours_owed += hours
@@ -720,7 +740,7 @@ fn Auditor.follow(edit self, step: Step) {
       hours = absence?.hours else 0
       _ = @player.press("q")
       @player.come_back_after(250ms * hours)
-      (@is_paused, @dialog) = (false, none)
+      (@is_paused, @dialog, @report_hours_left) = (false, none, 0)
       @hours_owed += hours
     }
     :suspend(absence) => {
@@ -770,4 +790,26 @@ test "the report waits for the log or the help to close, and then gets its five 
   expect screen.contains("miles gained, 13 record gaps crossed.")
   expect screen.contains("The quartermaster bought 28 camels and 14 saddles.")
   expect not player.wait(1).contains("While you were away")
+}
+
+// All that's untold is due as soon as the game has caught up and is at the main screen.
+fn Auditor.check_report(edit self) {
+  if @dialog is not none { return }
+  if @hours_owed == 0 and @untold != Tally {} {
+    @last_report = replace(edit @untold, Tally {})
+    @report_hours_left = 20
+  }
+
+  expect report_on(@player.screen()) == if @report_hours_left > 0 { @last_report } else { Tally {} }
+}
+
+test "the reports add up to what happened while I was away, and each is shown for its time" (
+  steps: [Step; 24],
+) {
+  var auditor = Auditor { player: busy_game_after(100s), hours_owed: 400 }
+  ending: List<Step> = [:frame(1), :press(:enter), :press(:escape), :frame(19), :frame(1)]
+  for step in steps.filter(step => step is :frame(_) | :press(_)) + ending {
+    auditor.follow(step)
+    auditor.check_report()
+  }
 }
