@@ -47,6 +47,7 @@ None.
 - If the gap that he plans for isn't in sight, the game waits while he finds it, once for each record. That takes about a second for each 100 million miles, so a tenth of a second at mile 4,652,507.
 - Space, ↑ or ↓ turns drafting off, unless it's refused, and makes the plan mine as it then stands. u brings my last plan back and turns drafting off, and any camels that I have beyond that plan's are spare. If it has more than I do by then, it loses them in the order of a sale. If no draft has replaced my plan, u is refused, and drafting stays as it is.
 - After an absence, I'm told what he bought in it. That leaves out what my own keys bought while the game was catching up.
+- The report of an absence waits until the game has caught up and I'm at the main screen. It then stays for 5 seconds, above any notice.
 - The plan's figures, and any others that don't fit their line, are rounded down, as in 1539k or 26G. The log that `l` opens isn't rounded.
 - A faster pace drops back to ordinary at a record gap that needs depots.
 - A pause or the help adds no hours, and holds any that are left to catch up. They're played when I carry on, or at the next start. The log doesn't stop the clock.

@@ -2,7 +2,7 @@
 import ./expedition { Expedition, Order, Refusal }
 import ./lookout { Lookout }
 import ./plan { Offset }
-import ./prices
+import ./report { Report, Standing }
 import ./road { Gap }
 import ./saved { Saved }
 import ./timekeeper { Timekeeper, hour_length }
@@ -12,18 +12,15 @@ const hours_per_frame = 50_000
 
 pub type Dialog = help | log(selected: Size)
 
-// How far the expedition had got when the player left it, and what the quartermaster has bought in
-// the hours since.
-type Visit { well: Size, records: Size, camels: Size = 0, saddles: Size = 0 }
-
 pub type App {
   pub readonly expedition: Expedition,
   pub timekeeper: Timekeeper,
   lookout: Lookout,
-  last_visit: Visit? = none,  // until the time since then has been played
+  untold: Report = Report {},  // what has happened in absences, and hasn't reached the terminal
+  pub told: Report? = none,    // the last report, for the few seconds that it stays on the screen
   pub readonly cursor: Offset = 2,
   pub dialog: Dialog? = none,
-  pub notice: Text = "",  // shown for a few seconds, on one line or two
+  pub notice: Text = "",  // shown for a few seconds
 }
   claim every method except [tick] { @expedition.hour == (old @expedition).hour }
 
@@ -44,10 +41,6 @@ pub fn App.resume(saved: Saved, now: Moment) -> App {
   timekeeper.read_clock(now)
   var app = App { expedition, timekeeper, lookout: Lookout.new() }
   app.lookout.look_ahead(expedition.search())
-  if timekeeper.hours_due() > 0 {
-    app.last_visit = Visit { well: expedition.crossing.gap.start, records: expedition.log.size }
-  }
-
   app
 }
 
@@ -83,8 +76,9 @@ pub fn App.tick(edit self, now: Moment) {
     @expedition == old @expedition and @timekeeper.hours_due() == (old @timekeeper).hours_due()
   }
 
-  herd_size = @expedition.plan.herd_size()
-  capacity = @expedition.crossing.capacity
+  @wake(now)
+  is_catching_up = @timekeeper.hours_due() > 0
+  before = Standing.of(@expedition)
   @read_clock(now)
   for _ in 0..hours_per_frame {
     invariant if is_running {
@@ -106,22 +100,21 @@ pub fn App.tick(edit self, now: Moment) {
   @lookout.look_ahead(@expedition.search())
 
   // This is counted a frame at a time, since the player can buy things between frames.
-  if edit @last_visit is some(visit) {
-    visit.camels += @expedition.plan.herd_size() - herd_size
-    visit.saddles += (@expedition.crossing.capacity - capacity) / prices.jars_per_saddle
-  }
+  if is_catching_up { @untold.add_gains(before, Standing.of(@expedition)) }
+}
 
-  gap = @expedition.crossing.gap
-  if @timekeeper.hours_due() == 0 and @last_visit.take() is some(visit) {
-    if gap.start == visit.well { return }
-    miles = (gap.start - visit.well).with_noun("mile")
-    records = (@expedition.log.size - visit.records).with_noun("record gap")
-    @notice = "While you were away: {miles} gained, {records} crossed."
-    if visit.camels + visit.saddles > 0 {
-      bought = "{visit.camels.with_noun("camel")} and {visit.saddles.with_noun("saddle")}"
-      @notice.add("\nThe quartermaster bought {bought}.")
-    }
+// A report is due once the game has caught up and is at the main screen, if a well was reached.
+pub fn App.due_report(self) -> Report? {
+  if @timekeeper.hours_due() == 0 and @dialog is none and @untold.miles > 0 {
+    @untold
+  } else {
+    none
   }
+}
+
+// Call this when the terminal has been sent a frame of the game as it is now.
+pub fn App.mark_shown(edit self) {
+  if @due_report() is not none { @told = replace(edit @untold, Report {}) }
 }
 
 // When the expedition would have begun if it had always run at the ordinary pace, in microseconds.

@@ -65,6 +65,7 @@ fn run_screen(screen: terminal.Screen, folder: io.Folder, edit app: App) -> ui.E
   snapshot = suspend.Snapshot { saved: app.to_saved() }
   with Latest = take snapshot, ScreenIo = screen.io(), ScreenIo = suspend.SaveFirst { folder } {
     ui.run(edit app, options, (edit draft, edit provider) => {
+      if Backlog.take_sent() { draft.mark_shown() }
       with ui.View = edit provider {
         view.show(edit draft, Clock.now())
         autosave(folder, edit draft)

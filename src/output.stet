@@ -5,9 +5,19 @@
 // frame.
 import tasks
 
-pub shared port Backlog = Unsent { hold, release, write, flush, take_all, put_back, is_empty }
+pub shared port Backlog = Unsent {
+  hold,
+  release,
+  write,
+  flush,
+  take_all,
+  put_back,
+  is_empty,
+  mark_sent,
+  take_sent,
+}
 
-pub type Unsent { bytes: List<u8> = [], is_held: Bool = true }
+pub type Unsent { bytes: List<u8> = [], is_held: Bool = true, was_sent: Bool = false }
 
 pub fn Unsent.new() -> Unsent { Unsent {} }
 
@@ -30,6 +40,10 @@ fn Unsent.flush(self) -> Stdout.flush {
 fn Unsent.take_all(edit self) -> List<u8> { replace(edit @bytes, []) }
 fn Unsent.put_back(edit self, data: [u8]) { @bytes = concat([data, @bytes]) }
 fn Unsent.is_empty(self) -> Bool { @bytes.is_empty() }
+fn Unsent.mark_sent(edit self) { @was_sent = true }
+
+// Whether the terminal has taken a frame, and all that came before it, since this was last asked.
+fn Unsent.take_sent(edit self) -> Bool { replace(edit @was_sent, false) }
 
 pub data HeldOutput {}
 
@@ -42,7 +56,7 @@ pub HeldOutput is Stdout {
   fn write_unbuffered(self, data: [u8], _more_ms: Int) -> Stdout.write_unbuffered {
     bytes = concat([Backlog.take_all(), data])
     match Stdout.write_unbuffered(bytes, more_ms: 0) {
-      :done => {}
+      :done => Backlog.mark_sent()
       :failed(reason) => return :failed(reason)
       :torn(sent) => Backlog.put_back(bytes[sent..])
       :timed_out | :canceled | :malformed => Backlog.put_back(bytes)

@@ -52,6 +52,11 @@ pub fn show(edit app: App, now: Moment) {
   // The timer is named after the notice, so a new notice gets its full time.
   if not app.notice.is_empty() and ui.after(app.notice, notice_time) { app.notice.clear() }
 
+  // A new report is due for at least one frame, which starts this timer again.
+  if app.told is not none and app.due_report() is none and ui.after("report", notice_time) {
+    app.told = none
+  }
+
   var lines = message_lines(app)
   last_line = lines.pop()
   header(app.expedition, app.timekeeper)
@@ -107,8 +112,8 @@ fn header(expedition: Expedition, timekeeper: Timekeeper) {
 }
 
 fn message_lines(app: App) -> List<Text> {
-  var lines = List<Text>()
-  for line in app.notice.lines() { lines.push(line) }
+  var lines = (app.due_report() else app.told)?.lines() else []
+  if not app.notice.is_empty() { lines.push(app.notice) }
   hours = app.timekeeper.hours_due()
   if hours > 0 {
     lines.push("Catching up: {hours.with_commas()} hours to go. Esc gives them up.")

@@ -29,7 +29,9 @@ fn player_at(mile: Int, absence: Duration = 0s) -> Player {
 }
 
 fn Player.frame(edit self) -> Frame {
-  @session.render((edit provider) => with ui.View = edit provider { show(edit @app, @now) })
+  drawn = @session.render((edit provider) => with ui.View = edit provider { show(edit @app, @now) })
+  @app.mark_shown()
+  drawn
 }
 
 fn Player.screen(edit self) -> Text { @frame().text() }
