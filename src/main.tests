@@ -7,6 +7,7 @@ import server/scenarios {
   HostProcess, becomes_true, read_file, run_command, start_command, write_file,
 }
 import ./expedition { Expedition }
+import ./helpers { Tally, report_on }
 import ./saved { Saved }
 
 const up = "\x1b[A"
@@ -328,5 +329,56 @@ test "it says so if there's no terminal" with scenarios {
   scenarios.run(main, autostart: false, () => {
     outcome = run_command("trek")
     expect outcome.exit_code == 1 and outcome.stderr.contains("can't use the terminal")
+  })
+}
+
+// Saves a game that has just reached this well, with a quartermaster who buys.
+fn save_with_buyer(well: Int, coins: Int, is_drafting: Bool) {
+  var arrived = Expedition.new()
+  while arrived.crossing.gap.start < well { arrived.finish_gap() }
+  hired = `"quartermaster":{"is_buying":true,"is_drafting":` + "{is_drafting}}"
+  file = json.encode(Saved { played_to: Clock.now(), expedition: arrived })
+    .replace(`"coins":` + "{arrived.coins}", `"coins":` + "{coins},{hired}")
+  write_file(save_file, file)
+}
+
+fn open_busy_game_after(absence: Duration) -> HostProcess {
+  save_with_buyer(well: 113, coins: 24, is_drafting: true)
+  _ = tasks.sleep(absence)
+  start_command("trek", has_terminal: true)
+}
+
+// Starts the game, and quits after its first frame that isn't catching up.
+fn report_at_next_start() -> Tally {
+  game = start_command("trek", has_terminal: true)
+  _ = tasks.sleep(75ms)
+  while screen(game).contains("Catching up") { _ = tasks.sleep(50ms) }
+  told = report_on(screen(game))
+  quit(game)
+  told
+}
+
+test "a report that the log was hiding is there at the next start" with scenarios {
+  scenarios.run(main, autostart: false, () => {
+    first = open_busy_game_after(24h * 3)
+    press(first, "l", "Left in sand")
+    _ = tasks.sleep(2s)
+    quit(first)
+    expect report_at_next_start() is Tally { records: 13, camels: 28, saddles: 14, .. }
+  })
+}
+
+test "being suspended for more than five seconds is reported as an absence" with scenarios {
+  scenarios.run(main, autostart: false, () => {
+    (suspension, expected) = each((20s, Tally { miles: 72, camels: 2 }), (4s, Tally {}))
+    save_with_buyer(well: 127, coins: 42, is_drafting: false)
+    game = start_command("trek", has_terminal: true)
+    game.type_text("\x1a")
+    _ = tasks.sleep(suspension)
+    game.signal(:cont)
+    _ = tasks.sleep(100ms)
+    expect report_on(screen(game)) == expected
+    quit(game)
+    expect saved_expedition().crossing.gap.start > 127
   })
 }

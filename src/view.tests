@@ -3,7 +3,7 @@ import json
 import extra/tui { Frame }
 import ./draft { Trial }
 import ./forecast
-import ./helpers { pass_hour }
+import ./helpers { Tally, pass_hour, report_on }
 import ./plan { Offset }
 import ./road { Gap }
 import ./saved { Saved }
@@ -672,15 +672,6 @@ table Absence | hours: Int {
 type FrameHours = Int where 1 <= it <= 20
 
 type Step = frame(FrameHours) | press(Stroke) | close(Absence?) | suspend(Absence)
-
-type Tally { miles: Int = 0, records: Int = 0, camels: Int = 0, saddles: Int = 0 }
-
-// The figures of the report on this screen, which are all 0 if it has none.
-fn report_on(screen: Str) -> Tally {
-  lines = screen.lines().filter(line => line.contains("were away:") or line.contains("r bought"))
-  figures = lines.join(" ").words().filter_map(word => word.to_int()) + [0, 0, 0, 0]
-  Tally { miles: figures[0], records: figures[1], camels: figures[2], saddles: figures[3] }
-}
 
 // A player who keeps their own account of the game, by the rules in NOTES.md.
 type Auditor {

@@ -1,16 +1,43 @@
 #!/usr/bin/env python3
-"""Comes back to the built program, $PROGRAM, where frames take real time."""
+"""Comes back to the built program, $PROGRAM, after long absences, where frames take real time."""
+import re
 import sys
 import time
 from datetime import datetime
 
 sys.dont_write_bytecode = True
-from terminal_game import ESCAPE, Game, old_save, read_save, write_save
+from terminal_game import ESCAPE, Game, old_save, read_save, screen, write_save
 
 
-def leave(folder, days, quartermaster):
-    expedition = {**read_save(folder)["expedition"], "quartermaster": quartermaster}
-    write_save(folder, expedition, hours_ago=24 * days)
+def leave(folder, days, **changes):
+    write_save(folder, {**read_save(folder)["expedition"], **changes}, hours_ago=24 * days)
+
+
+def busy_game_after(days):
+    folder = old_save(113, width=14, camels=3, capacity=8, coins=24)
+    leave(folder, days, quartermaster={"is_buying": True, "is_drafting": True})
+    return folder
+
+
+def a_report_has_what_was_played_before_i_quit():
+    folder = busy_game_after(days=10)
+    with Game(folder) as game:
+        game.wait_for("Catching up: 2,", seconds=60, is_catching_up=True)
+        game.quit()
+
+    with Game(folder) as game:
+        game.wait_for("The quartermaster bought", seconds=60)
+        shown = screen(game.output)
+        game.quit()
+    miles = int(re.search(r"([\d,]+) miles gained", shown)[1].replace(",", ""))
+    assert 2_720_000 < miles < 2_730_000 and "16 record gaps" in shown, shown
+    assert "bought 31 camels and 16 saddles" in shown, shown
+
+    with Game(folder) as game:
+        game.wait_for("buying on")
+        game.watch(0.5)
+        shown = screen(game.output)
+    assert "bought" not in shown and "16 record gaps" not in shown, shown
 
 
 def esc_and_q_both_act_between_slow_frames(seconds_apart):
@@ -22,7 +49,7 @@ def esc_and_q_both_act_between_slow_frames(seconds_apart):
         game.wait_for("drafting on")
         game.quit()
 
-    write_save(folder, read_save(folder)["expedition"], hours_ago=24 * 30)
+    leave(folder, days=30)
     with Game(folder) as game:
         game.wait_for("hours to go", is_catching_up=True)
         game.watch(0.3)
@@ -35,5 +62,6 @@ def esc_and_q_both_act_between_slow_frames(seconds_apart):
     assert time.time() - datetime.fromisoformat(saved["played_to"]).timestamp() < 15, saved
 
 
+a_report_has_what_was_played_before_i_quit()
 for seconds in [0.1, 0.3] * 10:
     esc_and_q_both_act_between_slow_frames(seconds)
