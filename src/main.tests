@@ -2,6 +2,7 @@
 import io
 import json
 import tasks
+import unix
 import extra/tui
 import server/scenarios {
   HostProcess, becomes_true, read_file, run_command, start_command, write_file,
@@ -380,5 +381,37 @@ test "being suspended for more than five seconds is reported as an absence" with
     expect report_on(screen(game)) == expected
     quit(game)
     expect saved_expedition().crossing.gap.start > 127
+  })
+}
+
+test "however and whenever the game ends, I'm told of everything once" with scenarios {
+  scenarios.run(main, autostart: false, () => {
+    first = open_busy_game_after(100s)
+    first.type_text(each("", "l", "?", "p"))
+
+    // It ends before it has played a frame, straight after the one that catches up, or later.
+    _ = tasks.sleep(each(25ms, 75ms, 175ms))
+    seen = report_on(screen(first))
+    (keys, signal): (Str, unix.SignalKind?) = each(
+      ("q", none),
+      ("\rq", none),
+      ("\r\x03", none),
+      ("", :hup),
+      ("", :term),
+      ("\x1a", :kill),
+      ("\r\x1a", :kill),
+    )
+    first.type_text(keys)
+    if signal is some(:kill) { _ = tasks.sleep(1s) }
+    if signal is some(sent) { first.signal(sent) }
+    expect first.wait_for_exit(1s) is not none
+
+    _ = tasks.sleep(1m)
+    rest = report_at_next_start()
+    reached = saved_expedition()
+    expect seen.miles + rest.miles == reached.crossing.gap.start - 113
+    expect seen.records + rest.records == reached.log.size - 5
+    expect seen.camels + rest.camels == reached.plan.herd_size() - 3
+    expect seen.saddles + rest.saddles == (reached.crossing.capacity - 8) / 2
   })
 }

@@ -801,7 +801,7 @@ test "the reports add up to what happened while I was away, and each is shown fo
 ) {
   var auditor = Auditor { player: busy_game_after(100s), hours_owed: 400 }
   ending: List<Step> = [:frame(1), :press(:enter), :press(:escape), :frame(19), :frame(1)]
-  for step in steps.filter(step => step is :frame(_) | :press(_)) + ending {
+  for step in steps[..] + ending {
     auditor.follow(step)
     auditor.check_report()
   }

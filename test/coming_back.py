@@ -4,6 +4,7 @@ import re
 import sys
 import time
 from datetime import datetime
+from signal import SIGHUP
 
 sys.dont_write_bytecode = True
 from terminal_game import ESCAPE, Game, old_save, read_save, screen, write_save
@@ -40,6 +41,29 @@ def a_report_has_what_was_played_before_i_quit():
     assert "bought" not in shown and "16 record gaps" not in shown, shown
 
 
+def a_report_waits_for_a_frozen_terminal(does_thaw):
+    folder = busy_game_after(days=3)
+    with Game(folder) as game:
+        game.wait_for("hours to go", is_catching_up=True)
+        game.freeze()
+        deadline = time.monotonic() + 60
+        while read_save(folder)["expedition"]["hour"] < 3 * 345_600:
+            assert time.monotonic() < deadline, "it didn't catch up"
+            time.sleep(0.2)
+
+        if does_thaw:
+            time.sleep(6)
+            game.thaw()
+            game.watch(1)
+            assert "bought 28 camels and 14 saddles" in screen(game.output), screen(game.output)
+        game.end_by(SIGHUP)
+
+    with Game(folder) as game:
+        game.wait_for("buying on")
+        shown = screen(game.output)
+    assert ("bought 28 camels and 14 saddles" in shown) != does_thaw, shown
+
+
 def esc_and_q_both_act_between_slow_frames(seconds_apart):
     folder = old_save(155_921, width=86, camels=27, capacity=14, coins=0)
     leave(folder, days=0, quartermaster={})
@@ -63,5 +87,7 @@ def esc_and_q_both_act_between_slow_frames(seconds_apart):
 
 
 a_report_has_what_was_played_before_i_quit()
+a_report_waits_for_a_frozen_terminal(does_thaw=False)
+a_report_waits_for_a_frozen_terminal(does_thaw=True)
 for seconds in [0.1, 0.3] * 10:
     esc_and_q_both_act_between_slow_frames(seconds)
