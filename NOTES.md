@@ -18,6 +18,7 @@ None.
 12. Buying and selling camels, back to the herd that I began with, never makes a profit. What they earn at wells in between is no part of that.
 13. No hour is played while the game is paused or the help is open.
 14. Each hour away is played exactly once, unless I give it up with Esc, and then it's never played.
+15. The reports of my absences add up to what happened in them, with nothing left out or told twice.
 
 ## Other rules
 - An expedition starts at mile 2 with 3 camels that carry 8 jars each. A camel walks a mile an hour, and four hours pass each second at the ordinary pace.
@@ -46,8 +47,10 @@ None.
 - Forecasts that are countless are compared by their capped figures, so his choice among them means little.
 - If the gap that he plans for isn't in sight, the game waits while he finds it, once for each record. That takes about a second for each 100 million miles, so a tenth of a second at mile 4,652,507.
 - Space, ↑ or ↓ turns drafting off, unless it's refused, and makes the plan mine as it then stands. u brings my last plan back and turns drafting off, and any camels that I have beyond that plan's are spare. If it has more than I do by then, it loses them in the order of a sale. If no draft has replaced my plan, u is refused, and drafting stays as it is.
-- After an absence, I'm told what he bought in it. That leaves out what my own keys bought while the game was catching up.
-- The report of an absence waits until the game has caught up and I'm at the main screen. It then stays for 5 seconds, above any notice.
+- An absence is any time that the program is closed, or more than 5 seconds in which it's suspended or otherwise doesn't run.
+- Its report gives the miles gained, the record gaps crossed and what the quartermaster bought, up to the end of catching up. It leaves out what my own keys bought and the hours that I gave up, and there's none if no well was reached.
+- The report waits until the game has caught up and I'm at the main screen. It then stays for 5 seconds, above any notice. It counts as told once the terminal has taken it, and whatever is untold when the game ends is added to the next report.
+- After a kill or a power cut, the game goes on from its last save (rule 7). So an Esc from the last 2 seconds may be undone, and a report from them may be shown again.
 - The plan's figures, and any others that don't fit their line, are rounded down, as in 1539k or 26G. The log that `l` opens isn't rounded.
 - A faster pace drops back to ordinary at a record gap that needs depots.
 - A pause or the help adds no hours, and holds any that are left to catch up. They're played when I carry on, or at the next start. The log doesn't stop the clock.

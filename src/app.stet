@@ -39,7 +39,7 @@ pub fn App.resume(saved: Saved, now: Moment) -> App {
   expedition = saved.expedition
   var timekeeper = Timekeeper.new(saved.played_to)
   timekeeper.read_clock(now)
-  var app = App { expedition, timekeeper, lookout: Lookout.new() }
+  var app = App { expedition, timekeeper, lookout: Lookout.new(), untold: saved.untold }
   app.lookout.look_ahead(expedition.search())
   app
 }
@@ -47,7 +47,7 @@ pub fn App.resume(saved: Saved, now: Moment) -> App {
 pub fn App.to_saved(self) -> Saved {
   claim result.expedition == @expedition and result.played_to == @timekeeper.played_to()
 
-  Saved { played_to: @timekeeper.played_to(), expedition: @expedition }
+  Saved { played_to: @timekeeper.played_to(), expedition: @expedition, untold: @untold }
 }
 
 // A pause or the help stops the clock, and holds any hours that are left to catch up.

@@ -36,6 +36,7 @@ fn Twins.play_frame(edit self, length: Duration) {
 
 fn Twins.catch_up_and_compare(edit self) {
   while @reopened.timekeeper.hours_due() > 0 { @play_frame(50ms) }
+  @reopened.mark_shown()
   expect @reopened.to_saved() == @open.to_saved()
   expect @open.expedition.hour == (@now - start) / 250ms
 }

@@ -103,6 +103,9 @@ fn play(path: Path) -> ui.Ending {
         reason = run_screen(screen, folder, edit app)
         deadline = Clock.monotonic() + time_to_thaw
 
+        // After a signal, the view doesn't run again to learn of the last frame.
+        if Backlog.take_sent() { app.mark_shown() }
+
         // Save before the screen closes. That may never finish, and signals aren't caught after it.
         as_cleanup(() => app.to_saved().save(folder)) catch e { save_failure = e }
         output.finish(deadline)

@@ -371,16 +371,19 @@ test "a report that the log was hiding is there at the next start" with scenario
 
 test "being suspended for more than five seconds is reported as an absence" with scenarios {
   scenarios.run(main, autostart: false, () => {
-    (suspension, expected) = each((20s, Tally { miles: 72, camels: 2 }), (4s, Tally {}))
+    (suspension, well, expected) =
+      each((20s, 181, Tally { miles: 181 - 127, camels: 2 }), (4s, 139, Tally {}))
     save_with_buyer(well: 127, coins: 42, is_drafting: false)
     game = start_command("trek", has_terminal: true)
     game.type_text("\x1a")
+    _ = tasks.sleep(100ms)
+    game.signal(:stop)  // By itself, a simulated Ctrl-Z lasts only a second.
     _ = tasks.sleep(suspension)
     game.signal(:cont)
     _ = tasks.sleep(100ms)
     expect report_on(screen(game)) == expected
     quit(game)
-    expect saved_expedition().crossing.gap.start > 127
+    expect saved_expedition().crossing.gap.start == well
   })
 }
 
@@ -402,7 +405,7 @@ test "however and whenever the game ends, I'm told of everything once" with scen
       ("\r\x1a", :kill),
     )
     first.type_text(keys)
-    if signal is some(:kill) { _ = tasks.sleep(1s) }
+    if signal is some(:kill) { _ = tasks.sleep(100ms) }
     if signal is some(sent) { first.signal(sent) }
     expect first.wait_for_exit(1s) is not none
 

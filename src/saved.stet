@@ -3,10 +3,12 @@
 import io
 import json { Json }
 import ./expedition { Expedition }
+import ./report { Report }
 
 pub data Saved {
   played_to: Moment,  // Any time since then is still to be played.
   expedition: Expedition,
+  untold: Report = Report {},  // This is added to the next report of an absence.
 }
 
 pub Saved is Json { is_saved = true }

@@ -7,7 +7,7 @@ from datetime import datetime
 from signal import SIGHUP
 
 sys.dont_write_bytecode = True
-from terminal_game import ESCAPE, Game, old_save, read_save, screen, write_save
+from terminal_game import ENTER, ESCAPE, Game, old_save, read_save, screen, write_save
 
 
 def leave(folder, days, **changes):
@@ -64,6 +64,21 @@ def a_report_waits_for_a_frozen_terminal(does_thaw):
     assert ("bought 28 camels and 14 saddles" in shown) != does_thaw, shown
 
 
+def ctrl_z_is_an_absence():
+    folder = old_save(127, width=4, camels=3, capacity=8, coins=42)
+    leave(folder, days=0, quartermaster={"is_buying": True})
+    with Game(folder, ["bash", "-mc", '"$0" "$1"; echo suspended; read; fg']) as game:
+        game.wait_for("buying on")
+        game.press("\x1a")
+        game.wait_for("suspended")
+        time.sleep(20)
+        game.output = ""
+        game.press(ENTER)
+        game.wait_for("The quartermaster bought 2 camels and 0 saddles.")
+        game.wait_for("miles gained, 0 record gaps crossed.")
+        game.quit()
+
+
 def esc_and_q_both_act_between_slow_frames(seconds_apart):
     folder = old_save(155_921, width=86, camels=27, capacity=14, coins=0)
     leave(folder, days=0, quartermaster={})
@@ -89,5 +104,6 @@ def esc_and_q_both_act_between_slow_frames(seconds_apart):
 a_report_has_what_was_played_before_i_quit()
 a_report_waits_for_a_frozen_terminal(does_thaw=False)
 a_report_waits_for_a_frozen_terminal(does_thaw=True)
+ctrl_z_is_an_absence()
 for seconds in [0.1, 0.3] * 10:
     esc_and_q_both_act_between_slow_frames(seconds)
