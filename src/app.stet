@@ -23,6 +23,7 @@ pub type App {
   pub notice: Text = "",  // shown for a few seconds
 }
   claim every method except [tick] { @expedition.hour == (old @expedition).hour }
+  claim every method except [tick, mark_shown] { @untold == old @untold }
 
 pub fn App.begin(now: Moment) -> App {
   var app = App.resume(Saved { played_to: now, expedition: Expedition.new() }, now)
@@ -32,7 +33,7 @@ pub fn App.begin(now: Moment) -> App {
 
 pub fn App.resume(saved: Saved, now: Moment) -> App {
   // All of the time since the save is still to be played, unless the clock has been set back.
-  claim result.expedition == saved.expedition
+  claim result.expedition == saved.expedition and result.untold == saved.untold
   claim result.timekeeper.played_to() == min(saved.played_to, now)
   claim result.timekeeper.hours_due() == max(now - saved.played_to, 0s) / hour_length
 
@@ -46,6 +47,7 @@ pub fn App.resume(saved: Saved, now: Moment) -> App {
 
 pub fn App.to_saved(self) -> Saved {
   claim result.expedition == @expedition and result.played_to == @timekeeper.played_to()
+  claim result.untold == @untold
 
   Saved { played_to: @timekeeper.played_to(), expedition: @expedition, untold: @untold }
 }
@@ -74,6 +76,19 @@ pub fn App.tick(edit self, now: Moment) {
   // In a pause or the help, no hour is played, added or lost.
   claim if (old @timekeeper).is_paused or old @dialog is some(:help) {
     @expedition == old @expedition and @timekeeper.hours_due() == (old @timekeeper).hours_due()
+  }
+
+  // All that happens while it catches up is added to the report, and nothing else is.
+  spec was = old @expedition
+  spec earlier = old @untold
+  claim if (old @timekeeper).hours_due() > 0 or (old @timekeeper).was_away_until(now) {
+    @untold.miles == earlier.miles + @expedition.crossing.gap.start - was.crossing.gap.start
+      and @untold.records == earlier.records + @expedition.log.size - was.log.size
+      and @untold.camels == earlier.camels + @expedition.plan.routes.size - was.plan.routes.size
+      and @untold.saddles
+        == earlier.saddles + (@expedition.crossing.capacity - was.crossing.capacity) / 2
+  } else {
+    @untold == earlier
   }
 
   @wake(now)
@@ -114,6 +129,13 @@ pub fn App.due_report(self) -> Report? {
 
 // Call this when the terminal has been sent a frame of the game as it is now.
 pub fn App.mark_shown(edit self) {
+  // A report is told whole, and only on the main screen of a game that has caught up.
+  claim if @dialog is none and @timekeeper.hours_due() == 0 and (old @untold).miles > 0 {
+    @told == old @untold and @untold == Report {}
+  } else {
+    @told == old @told and @untold == old @untold
+  }
+
   if @due_report() is not none { @told = replace(edit @untold, Report {}) }
 }
 
