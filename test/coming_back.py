@@ -3,6 +3,7 @@
 import re
 import sys
 import time
+from concurrent.futures import ThreadPoolExecutor
 from datetime import datetime
 from signal import SIGHUP
 
@@ -41,7 +42,8 @@ def a_report_has_what_was_played_before_i_quit():
     assert "bought" not in shown and "16 record gaps" not in shown, shown
 
 
-def a_report_waits_for_a_frozen_terminal(does_thaw):
+def a_report_is_told_once_after_a_freeze(end):
+    """`end` ends the frozen game, and returns the screen that the player had time to read."""
     folder = busy_game_after(days=3)
     with Game(folder) as game:
         game.wait_for("hours to go", is_catching_up=True)
@@ -50,18 +52,34 @@ def a_report_waits_for_a_frozen_terminal(does_thaw):
         while read_save(folder)["expedition"]["hour"] < 3 * 345_600:
             assert time.monotonic() < deadline, "it didn't catch up"
             time.sleep(0.2)
-
-        if does_thaw:
-            time.sleep(6)
-            game.thaw()
-            game.watch(1)
-            assert "bought 28 camels and 14 saddles" in screen(game.output), screen(game.output)
-        game.end_by(SIGHUP)
+        shown = end(game)
 
     with Game(folder) as game:
         game.wait_for("buying on")
-        shown = screen(game.output)
-    assert ("bought 28 camels and 14 saddles" in shown) != does_thaw, shown
+        shown += screen(game.output)
+    assert shown.count("bought 28 camels and 14 saddles") == 1, (end.__name__, shown)
+
+
+def hang_up(game):
+    game.end_by(SIGHUP)
+    return ""
+
+
+def quit_and_thaw(game):
+    game.press("q")
+    time.sleep(1)
+    game.thaw()
+    assert game.wait_for_exit(10) == 0
+    return ""
+
+
+def thaw_late_and_quit(game):
+    time.sleep(6)
+    game.thaw()
+    game.wait_for("The quartermaster bought")
+    shown = screen(game.output)
+    game.quit()
+    return shown
 
 
 def ctrl_z_is_an_absence():
@@ -101,9 +119,14 @@ def esc_and_q_both_act_between_slow_frames(seconds_apart):
     assert time.time() - datetime.fromisoformat(saved["played_to"]).timestamp() < 15, saved
 
 
-a_report_has_what_was_played_before_i_quit()
-a_report_waits_for_a_frozen_terminal(does_thaw=False)
-a_report_waits_for_a_frozen_terminal(does_thaw=True)
-ctrl_z_is_an_absence()
-for seconds in [0.1, 0.3] * 10:
-    esc_and_q_both_act_between_slow_frames(seconds)
+# The cases that mostly wait run beside the others.
+with ThreadPoolExecutor(2) as pool:
+    runs = [pool.submit(ctrl_z_is_an_absence)]
+    for end in [hang_up, quit_and_thaw, thaw_late_and_quit]:
+        runs.append(pool.submit(a_report_is_told_once_after_a_freeze, end))
+
+    a_report_has_what_was_played_before_i_quit()
+    for seconds in [0.1, 0.3] * 10:
+        esc_and_q_both_act_between_slow_frames(seconds)
+    for run in runs:
+        run.result()
