@@ -13,11 +13,15 @@ pub shared port Backlog = Unsent {
   take_all,
   put_back,
   is_empty,
-  mark_sent,
+  start_frame,
+  finish_frame,
   take_sent,
 }
 
-pub type Unsent { bytes: List<u8> = [], is_held: Bool = true, was_sent: Bool = false }
+// What has become of the frame that shows the game as it is now.
+type Delivery = not_drawn | sending | sent
+
+pub type Unsent { bytes: List<u8> = [], is_held: Bool = true, frame: Delivery = :not_drawn }
 
 pub fn Unsent.new() -> Unsent { Unsent {} }
 
@@ -40,10 +44,15 @@ fn Unsent.flush(self) -> Stdout.flush {
 fn Unsent.take_all(edit self) -> List<u8> { replace(edit @bytes, []) }
 fn Unsent.put_back(edit self, data: [u8]) { @bytes = concat([data, @bytes]) }
 fn Unsent.is_empty(self) -> Bool { @bytes.is_empty() }
-fn Unsent.mark_sent(edit self) { @was_sent = true }
+fn Unsent.start_frame(edit self) { @frame = :sending }
 
-// Whether the terminal has taken a frame, and all that came before it, since this was last asked.
-fn Unsent.take_sent(edit self) -> Bool { replace(edit @was_sent, false) }
+fn Unsent.finish_frame(edit self) {
+  if @frame is :sending { @frame = :sent }
+}
+
+// Whether the terminal has taken a frame of the game as it is now. Ask before each change to the
+// game, which goes on while the terminal is frozen, so that a frame that's stuck won't count later.
+fn Unsent.take_sent(edit self) -> Bool { replace(edit @frame, :not_drawn) is :sent }
 
 pub data HeldOutput {}
 
@@ -54,9 +63,10 @@ pub HeldOutput is Stdout {
   // This waits for the terminal only until the task is canceled or out of time, and other tasks run
   // meanwhile. Whatever is left then stays in the backlog.
   fn write_unbuffered(self, data: [u8], _more_ms: Int) -> Stdout.write_unbuffered {
+    Backlog.start_frame()
     bytes = concat([Backlog.take_all(), data])
     match Stdout.write_unbuffered(bytes, more_ms: 0) {
-      :done => Backlog.mark_sent()
+      :done => Backlog.finish_frame()
       :failed(reason) => return :failed(reason)
       :torn(sent) => Backlog.put_back(bytes[sent..])
       :timed_out | :canceled | :malformed => Backlog.put_back(bytes)
