@@ -1,7 +1,7 @@
 # Notes
 
 ## Open questions about the spec
-None.
+- Should time pass while a game is suspended in a pause or the help? Being suspended is an absence, but time spent paused adds no hours. I let the pause win, so none passes, though it does for a game that's closed in a pause.
 
 ## Rules that must always hold
 1. Wells stand at exactly the prime-numbered miles.
@@ -49,16 +49,17 @@ None.
 - Space, ↑ or ↓ turns drafting off, unless it's refused, and makes the plan mine as it then stands. u brings my last plan back and turns drafting off, and any camels that I have beyond that plan's are spare. If it has more than I do by then, it loses them in the order of a sale. If no draft has replaced my plan, u is refused, and drafting stays as it is.
 - An absence is any time that the program is closed, or more than 5 seconds in which it's suspended or otherwise doesn't run.
 - Its report gives the miles gained, the record gaps crossed and what the quartermaster bought, up to the end of catching up. It leaves out what my own keys bought and the hours that I gave up, and there's none if no well was reached.
-- The report waits until the game has caught up and I'm at the main screen. It then stays for 5 seconds, above any notice. It counts as told once the terminal has taken it, and whatever is untold when the game ends is added to the next report.
+- The report waits until the game has caught up and I'm at the main screen. It then stays for 5 seconds, above any notice. It counts as told once it's been drawn, however briefly, on a terminal that isn't frozen. Whatever is untold when the game ends is added to the next report.
 - After a kill or a power cut, the game goes on from its last save (rule 7). So an Esc from the last 2 seconds may be undone, and a report from them may be shown again.
 - The plan's figures, and any others that don't fit their line, are rounded down, as in 1539k or 26G. The log that `l` opens isn't rounded.
 - A faster pace drops back to ordinary at a record gap that needs depots.
 - A pause or the help adds no hours, and holds any that are left to catch up. They're played when I carry on, or at the next start. The log doesn't stop the clock.
 - The main screen says how many hours are left to catch up, in a pause and below a notice too.
-- While the program is closed, time passes at the ordinary pace, even if it was paused. Catching up takes about half a second for each day away. Setting the computer's clock back passes no time.
+- While the program is closed, time passes at the ordinary pace, even if it was paused. Setting the computer's clock back passes no time.
+- Catching up takes from 0.35 seconds to about 5 for each day away, and longer on a slower computer. It's slowest with many camels and small loads in a wide gap: 1.4 to 2.3 seconds at mile 155,921 with 27 camels, loads of 14 and drafting on, and 4.6 at mile 4,652,353 with 35 such camels. With both duties on, it's 0.35 early in a game, and 1 to 2.1 at mile 191,912,783.
 - Esc gives up the hours that are left to catch up, even in a pause, and whatever notice is shown. In the log or the help, it only closes that.
 - The expedition is saved every 2 seconds, at Ctrl-Z and at the end. A save that fails is reported, and the game goes on.
 - After a signal, the game saves and then waits up to 4 seconds for a frozen terminal. If that stays frozen, the game ends by the signal, and the terminal may need a `reset`. Ending takes about 10 seconds if it's stuck in Ctrl-Z, or has a failed save to report.
 - A file that can't be read, or that breaks a rule, is left alone and the program doesn't start. Only one copy of the program can open a folder.
-- In an edited file, the coins, the count of wells and the log's old figures are taken on trust, within the limits that README.md gives.
+- In an edited file, the coins, the count of wells, the untold report and the log's old figures are taken on trust, within the limits that README.md gives.
 - A game keeps to the folder that it opened, even if that's moved or another takes its name. If the folder is removed, the game says that it isn't saved. The folder may be a link, but the file in it may not.
