@@ -799,6 +799,7 @@ fn Auditor.check_report(edit self) {
 test "the reports add up to what happened while I was away, and each is shown for its time" (
   steps: [Step; 24],
 ) {
+  set_time_limit(120s)
   var auditor = Auditor { player: busy_game_after(100s), hours_owed: 400 }
   ending: List<Step> = [:frame(1), :press(:enter), :press(:escape), :frame(19), :frame(1)]
   for step in steps[..] + ending {
