@@ -1,8 +1,5 @@
 # Notes
 
-## Open questions about the spec
-- Should time pass while a game is suspended in a pause or the help? Being suspended is an absence, but time spent paused adds no hours. I let the pause win, so none passes, though it does for a game that's closed in a pause.
-
 ## Rules that must always hold
 1. Wells stand at exactly the prime-numbered miles.
 2. No camel is stranded. It sets out only with enough water, carried or reserved along the way, to reach a well again, whatever I change while it's out.
@@ -53,7 +50,7 @@
 - After a kill or a power cut, the game goes on from its last save (rule 7). So an Esc from the last 2 seconds may be undone, and a report from them may be shown again.
 - The plan's figures, and any others that don't fit their line, are rounded down, as in 1539k or 26G. The log that `l` opens isn't rounded.
 - A faster pace drops back to ordinary at a record gap that needs depots.
-- A pause or the help adds no hours, and holds any that are left to catch up. They're played when I carry on, or at the next start. The log doesn't stop the clock.
+- A pause or the help adds no hours, even if the game is suspended in it, and holds any that are left to catch up. They're played when I carry on, or at the next start. The log doesn't stop the clock.
 - The main screen says how many hours are left to catch up, in a pause and below a notice too.
 - While the program is closed, time passes at the ordinary pace, even if it was paused. Setting the computer's clock back passes no time.
 - Catching up takes from 0.35 seconds to about 5 for each day away, and longer on a slower computer. It's slowest with many camels and small loads in a wide gap: 1.4 to 2.3 seconds at mile 155,921 with 27 camels, loads of 14 and drafting on, and 4.6 at mile 4,652,353 with 35 such camels. With both duties on, it's 0.35 early in a game, and 1 to 2.1 at mile 191,912,783.
