@@ -1,6 +1,8 @@
+import ./helpers { gap_after }
+
 // The gap of 14 miles after mile 113, with camels that carry 12 jars.
 fn crossing_with(camels: Int) -> Crossing {
-  var crossing = Crossing.new(Gap.after(113) else panic("113 is prime"), 12)
+  var crossing = Crossing.new(gap_after(113), 12)
   for _ in 0..camels { crossing.add_camel() }
   crossing
 }

@@ -1,18 +1,11 @@
-fn trial_at(well: Size, capacity: Size) -> Trial {
-  gap = Gap.after(well) else panic("there's no well there")
-  Trial { gap, capacity, stride: capacity / 3 }
-}
+import ./helpers { gap_after, plan_of }
 
-fn plan_of(herd_size: Int, depots: [Offset] = [], routes: [Offset] = []) -> Plan {
-  var plan = Plan.new()
-  for _ in 0..herd_size { plan.add_camel() }
-  for mile in depots { plan.place_depot(mile) }
-  for mile in routes { expect plan.assign_camel(mile) }
-  plan
+fn trial_at(well: Size, capacity: Size) -> Trial {
+  Trial { gap: gap_after(well), capacity, stride: capacity / 3 }
 }
 
 fn draft_for(herd_size: Int, trial: Trial) -> Plan {
-  improve(plan_of(herd_size), trial) else panic("it's no better than the guide")
+  improve(plan_of(spares: herd_size), trial) else panic("it's no better than the guide")
 }
 
 fn multiples(spacing: Int, last: Int) -> List<Offset> {
@@ -46,9 +39,9 @@ test "the gaps of a late game" {
 
 test "a plan is kept if it's better than the draft, or just as good" {
   trial = trial_at(113, 8)
-  better = plan_of(3, depots: [1, 2, 4, 6], routes: [4, 4, 6])
+  better = plan_of([4, 4, 6], depots: [1, 2])
   expect trial.cost(better) == (38, 128) and improve(better, trial) is none
-  expect improve(plan_of(3, depots: [1, 5, 6], routes: [2, 3, 4]), trial) is none
+  expect improve(plan_of([2, 3, 4], depots: [1, 5, 6]), trial) is none
 }
 
 // The rules as the owner gave them: make every draft, rank them, and only then look at the plan.
@@ -56,7 +49,7 @@ fn model(plan: Plan, trial: Trial) -> Plan? {
   var drafts = List<(Int, Int, Int, Plan)>(), spacing = 1
   while 2 * spacing < trial.capacity {
     last = (trial.gap.width - trial.capacity).round_up(spacing)
-    var candidate = plan_of(plan.herd_size(), depots: multiples(spacing, last))
+    var candidate = plan_of(spares: plan.herd_size(), depots: multiples(spacing, last))
     while candidate.spare_camels() > 0 {
       in_red = trial.forecast(candidate).depots.filter(depot => depot.is_slowest)
       expect candidate.assign_camel(in_red.sorted_by(depot => (-depot.hours, depot.mile))[0].mile)
@@ -79,19 +72,20 @@ type Near = Int where 1 <= it <= 12
 test "any draft is the model's" (herd_size: HerdSize, load: Load, routes: List<Near>) {
   trial = trial_at(each(113, 887, 1327), load)
   if trial.gap.width <= load { return }
-  plan = plan_of(herd_size, routes: routes.first_items(herd_size).map(mile => Offset(mile)))
+  miles = routes.first_items(herd_size).map(mile => Offset(mile))
+  plan = plan_of(miles, spares: herd_size - miles.size)
   expect improve(plan, trial) == model(plan, trial)
 }
 
 test "a gap that needs no depots gets no draft" {
-  expect improve(plan_of(3), trial_at(89, 8)) is none
+  expect improve(plan_of(spares: 3), trial_at(89, 8)) is none
 }
 
 // A countless forecast's figures are too low, which could make it look like the better one.
 test "a draft is countless only if a depot at each mile would be too" {
   trial = trial_at(each(31_397, 155_921, 360_653, 370_261, 1_357_201), each(6, 8, 10))
   herd_size = each(3, 30)
-  closest = plan_of(herd_size, depots: multiples(1, trial.gap.width))
+  closest = plan_of(spares: herd_size, depots: multiples(1, trial.gap.width))
   plan = improve(closest, trial) else closest
   expect trial.forecast(plan).is_countless() == trial.forecast(closest).is_countless()
 }

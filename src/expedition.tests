@@ -1,6 +1,6 @@
 import json
 import random
-import ./helpers { obey, pass_hour }
+import ./helpers { gap_after, obey, pass_hour, record_wells }
 
 fn Expedition.travel_to(edit self, mile: Int) {
   while @crossing.gap.start < mile { @finish_gap() }
@@ -28,7 +28,7 @@ test "a record gap is logged when it has been crossed, with its water" {
   // The guide makes 8, 4 and 2 trips to miles 2, 4 and 6, each of which is left with 2 jars over.
   expedition.travel_to(127)
   expect expedition.log[5] == Record {
-    gap: Gap.after(113) else panic("113 is prime"),
+    gap: gap_after(113),
     jars_spent: (14 + 3) * 8,
     jars_abandoned: 6,
     camels: 3,
@@ -225,20 +225,13 @@ test "whatever is ordered, and whenever, nobody goes thirsty and the herd gets a
   expect expedition.log[5].gap.width == 14
 }
 
-// The wells at which the record gaps start, from a published table (OEIS A002386).
-const record_wells: List<Size> = [
-  2, 3, 7, 23, 89, 113, 523, 887, 1129, 1327, 9551, 15_683, 19_609, 31_397, 155_921, 360_653,
-]
-
-// What a player typically owns at some of those, whose gaps are 34, 52, 72 and 96 miles wide.
+// What a player typically owns at some record gaps, which are 34, 52, 72 and 96 miles wide.
 table Stage | well: Size | capacity: Size | herd_size: Size {
   early     | 1327       | 16             | 10
   middle    | 19_609     | 22             | 18
   late      | 31_397     | 26             | 22
   very_late | 360_653    | 34             | 30
 }
-
-fn gap_after(well: Size) -> Gap { Gap.after(well) else panic("there's no well there") }
 
 // An expedition that has just reached this stage, with a depot and a route for each camel, and the
 // coins for a few purchases. Walking there would take too long, so its log's figures are made up.

@@ -1,17 +1,5 @@
 import ./expedition { Expedition }
-import ./helpers { obey, pass_hour }
-
-fn plan_of(routes: [Offset]) -> Plan {
-  var plan = Plan.new()
-  for mile in routes {
-    plan.add_camel()
-    expect plan.assign_camel(mile)
-  }
-
-  plan
-}
-
-fn gap_after(well: Size) -> Gap { Gap.after(well) else panic("there's no well there") }
+import ./helpers { gap_after, obey, pass_hour, plan_of }
 
 test "the forecast shows each depot's trips, and who makes them" {
   forecast = of_plan(plan_of([2, 2, 4]), gap_after(113), 8, stride: 2)

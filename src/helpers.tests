@@ -1,5 +1,26 @@
+// What the tests of several modules share.
 import ./expedition { Expedition, Order }
 import ./lookout { Lookout }
+import ./plan { Offset, Plan }
+import ./road { Gap }
+
+// The wells at which the record gaps start, from a published table (OEIS A002386).
+pub const record_wells: List<Size> = [
+  2, 3, 7, 23, 89, 113, 523, 887, 1129, 1327, 9551, 15_683, 19_609, 31_397, 155_921, 360_653,
+  370_261, 492_113, 1_349_533, 1_357_201, 2_010_733, 4_652_353, 17_051_707,
+]
+
+pub fn gap_after(well: Size) -> Gap { Gap.after(well) else panic("there's no well there") }
+
+// A plan with a camel on each of these routes, and then the spares. Each route gets its own depot,
+// so `depots` is for any others.
+pub fn plan_of(routes: [Offset] = [], spares: Size = 0, depots: [Offset] = []) -> Plan {
+  var plan = Plan.new()
+  for _ in 0..routes.size + spares { plan.add_camel() }
+  for mile in depots { plan.place_depot(mile) }
+  for mile in routes { expect plan.assign_camel(mile) }
+  plan
+}
 
 // These two are for tests that have no App, and so no lookout that lasts from one call to the next.
 pub fn pass_hour(edit expedition: Expedition) {

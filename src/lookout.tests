@@ -1,4 +1,5 @@
 import ./expedition { Expedition }
+import ./helpers { gap_after }
 
 test "the lookout sees each record gap that needs depots, until it has been crossed" {
   var expedition = Expedition.new(), lookout = Lookout.new(), seen = List<Int>()
@@ -14,7 +15,7 @@ test "the lookout sees each record gap that needs depots, until it has been cros
 }
 
 test "a record that's out of sight is found, however far the lookout had got" {
-  search = Search { from: Gap.after(2_010_881) else panic("it's a prime"), width: 148 }
+  search = Search { from: gap_after(2_010_881), width: 148 }
   var lookout = Lookout.new()
   for _ in 0..each(0, 1, 4) { lookout.look_ahead(search) }
   expect lookout.find_record(search).start == 4_652_353

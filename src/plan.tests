@@ -1,8 +1,4 @@
-fn plan_with(camels: Int) -> Plan {
-  var plan = Plan.new()
-  for _ in 0..camels { plan.add_camel() }
-  plan
-}
+import ./helpers { plan_of }
 
 test "depots are kept in order, once each" {
   var plan = Plan.new()
@@ -11,14 +7,14 @@ test "depots are kept in order, once each" {
 }
 
 test "a route needs a spare camel, and gets a depot" {
-  var plan = plan_with(2)
+  var plan = plan_of(spares: 2)
   expect plan.assign_camel(3) and plan.assign_camel(3)
   expect not plan.assign_camel(6)
   expect plan.depots == [3] and plan.camels_on(3) == 2 and plan.spare_camels() == 0
 }
 
 test "a camel that's taken off a route is spare, and the depot stays" {
-  var plan = plan_with(1)
+  var plan = plan_of(spares: 1)
   expect plan.assign_camel(3)
   expect not plan.release_camel(4)
   expect plan.release_camel(3)
@@ -26,7 +22,7 @@ test "a camel that's taken off a route is spare, and the depot stays" {
 }
 
 test "removing a depot frees its camels and no others" {
-  var plan = plan_with(3)
+  var plan = plan_of(spares: 3)
   for mile in [2, 4, 2] { expect plan.assign_camel(mile) }
   plan.remove_depot(2)
   expect plan.depots == [4] and plan.routes == [none, 4, none]

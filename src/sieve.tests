@@ -1,4 +1,4 @@
-fn gap_after(well: Size) -> Gap { Gap.after(well) else panic("there's no well there") }
+import ./helpers { gap_after }
 
 test "a record stands until a wider gap has been crossed, and a tie doesn't end it" {
   // The gaps after 113, 293 and 317 are all 14 miles wide, and the one after 523 is 18.

@@ -1,8 +1,8 @@
-import ./road { Gap }
+import ./helpers { gap_after }
 
 // Two camels that carry 8 jars each, at this well.
 fn crossing_at(mile: Size) -> Crossing {
-  var crossing = Crossing.new(Gap.after(mile) else panic("there's no well there"), 8)
+  var crossing = Crossing.new(gap_after(mile), 8)
   for _ in 0..2 { crossing.add_camel() }
   crossing
 }

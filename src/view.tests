@@ -3,9 +3,8 @@ import json
 import extra/tui { Frame }
 import ./draft { Trial }
 import ./forecast
-import ./helpers { Tally, pass_hour, report_on }
+import ./helpers { Tally, gap_after, pass_hour, record_wells, report_on }
 import ./plan { Offset }
-import ./road { Gap }
 import ./saved { Saved }
 
 const up = "\x1b[A"
@@ -213,15 +212,10 @@ test "a long absence is played a part at a time, and Esc gives up the rest" {
   expect player.app.to_saved().played_to == player.now
 }
 
-const record_wells = [
-  2, 3, 7, 23, 89, 113, 523, 887, 1129, 1327, 9551, 15_683, 19_609, 31_397, 155_921, 360_653,
-  370_261, 492_113, 1_349_533, 1_357_201, 2_010_733, 4_652_353, 17_051_707,
-]
-
 // A player who's at the record gap after this well with no plan, and one camel nearly home.
 // The coins, the hours and the jars, in this gap and in the log, are all about `figure`.
 fn late_player(well: Size, capacity: Int, figure: Int, herd_size: Int = 29) -> Player {
-  width = (Gap.after(well) else panic("there's no well there")).width
+  width = gap_after(well).width
   piles = List.filled(width + 1, "\{}").join(",")
   camels = `{"mile":0},`.repeat(herd_size - 1)
     + `{"mile":1,"water":1,"stops":[{"mile":0,"arrives_with":0,"leaves_with":0}]}`
