@@ -1,18 +1,18 @@
 import json
+import ./expedition { expedition_at }
+import ./helpers { start }
 import ./timekeeper { Pace }
 
-const start = Moment.from_ms(1_800_000_000_000)
+// Opens a game that was saved at `start`.
+fn open(expedition: Expedition, now: Moment = start) -> App {
+  App.resume(Saved { played_to: start, expedition }, now)
+}
 
 // Two games that get the same orders at the same times. One of them is never closed.
 type Twins { open: App, reopened: App, now: Moment = start }
 
-fn app_with_coins(coins: Int) -> App {
-  file = json.encode(Saved { played_to: start, expedition: Expedition.new() })
-  App.resume(json.decode_saved<Saved>(file.replace(`"coins":0`, `"coins":` + "{coins}")), start)
-}
-
-fn Twins.new(coins: Int = 0) -> Twins {
-  app = app_with_coins(coins)
+fn Twins.new(coins: Size = 0) -> Twins {
+  app = open(expedition_at(2, coins: coins))
   Twins { open: app, reopened: app }
 }
 
@@ -104,7 +104,7 @@ test "a pause, a fast pace or the help doesn't change what the time away is wort
 }
 
 test "a slow frame at a fast pace doesn't carry the herd past a record gap" {
-  var app = App.resume(Saved { played_to: start, expedition: Expedition.new() }, start)
+  var app = open(Expedition.new())
   app.timekeeper.pace = :flat_out
   app.tick(start + 1s)
   expect app.expedition.crossing.gap.start == 113 and app.timekeeper.pace == :ordinary
@@ -118,7 +118,7 @@ test "a fast pace gets the herd to a record gap sooner, and no farther into it" 
   frames: List<FrameMillis>,
 ) {
   var now = start + 1s * seconds_away
-  var app = App.resume(Saved { played_to: start, expedition: Expedition.new() }, now)
+  var app = open(Expedition.new(), now)
   app.timekeeper.pace = pace
   for millis in frames {
     now += 1ms * millis
@@ -135,7 +135,7 @@ test "the quartermaster does the same at any pace, and in one long frame" (
   pace: Pace,
   millis: FrameMillis,
 ) {
-  var watched = app_with_coins(5000), now = start
+  var watched = open(expedition_at(2, coins: 5000)), now = start
   for order in [Order.hire, :toggle_buying, :toggle_drafting] { watched.give(order) }
   file = watched.to_saved()
   while watched.expedition.hour < 3000 {
@@ -150,17 +150,8 @@ test "the quartermaster does the same at any pace, and in one long frame" (
   expect away.expedition == watched.expedition and away.expedition.crossing.capacity > 8
 }
 
-// A new expedition, with saddles as large as you like.
-fn app_with_capacity(capacity: Int) -> App {
-  file = json.encode(Saved { played_to: start, expedition: Expedition.new() })
-  App.resume(
-    json.decode_saved<Saved>(file.replace(`"capacity":8`, `"capacity":` + "{capacity}")),
-    start,
-  )
-}
-
 test "a record that's millions of miles away is in sight within two seconds" {
-  var app = app_with_capacity(154)
+  var app = open(expedition_at(2, capacity: 154))
   for frame in 1..=40 { app.tick(start + 50ms * frame) }
   expect app.planning_gap().start == 17_051_707
 }

@@ -1,27 +1,43 @@
 import json
 import random
-import ./helpers { gap_after, obey, pass_hour, record_wells }
+import ./helpers { gap_after, obey, pass_hour, plan_of, record_wells }
+
+// An expedition that has walked to this well with this herd and these routes, and has just arrived.
+// It's then given the quartermaster, and any `coins` in place of those that it earned. Other
+// modules' tests use this too, and it's here because only this module may set those fields.
+pub fn expedition_at(
+  well: Size,
+  camels: Size = 3,
+  routes: [Offset] = [],
+  capacity: Size = 8,
+  coins: Size? = none,
+  quartermaster: Quartermaster? = none,
+) -> Expedition {
+  plan = plan_of(routes, spares: camels - routes.size)
+  var expedition = Expedition { ..Expedition.new(), plan }
+  expedition.crossing.raise_capacity(capacity)
+  expedition.travel_to(well)
+  expect expedition.crossing.gap.start == well
+  Expedition { ..expedition, coins: coins else expedition.coins, quartermaster }
+}
 
 fn Expedition.travel_to(edit self, mile: Int) {
   while @crossing.gap.start < mile { @finish_gap() }
 }
 
 test "the caravan walks from well to well at a mile an hour" {
-  var expedition = Expedition.new()
-  expedition.travel_to(113)
+  var expedition = expedition_at(113)
   expect expedition.hour == 111 and expedition.wells_reached == 30
 }
 
 test "left alone, it logs the known record gaps" {
-  var expedition = Expedition.new()
-  expedition.travel_to(1151)
+  var expedition = expedition_at(1151)
   expect expedition.log.map(record => (record.gap.start, record.gap.width))
     == [(2, 1), (3, 2), (7, 4), (23, 6), (89, 8), (113, 14), (523, 18), (887, 20), (1129, 22)]
 }
 
 test "a record gap is logged when it has been crossed, with its water" {
-  var expedition = Expedition.new()
-  expedition.travel_to(113)
+  var expedition = expedition_at(113)
   expect expedition.is_at_record_gap() and expedition.record_width() == 8
   expect expedition.log[4].jars_spent == 3 * 8
 
@@ -37,8 +53,7 @@ test "a record gap is logged when it has been crossed, with its water" {
 }
 
 test "each camel earns a coin a mile, which buys camels and saddles" {
-  var expedition = Expedition.new()
-  expedition.travel_to(23)
+  var expedition = expedition_at(23)
   expect expedition.coins == 3 * 21
   expect obey(edit expedition, :buy_camel) fails :too_few_coins
 
@@ -50,8 +65,7 @@ test "each camel earns a coin a mile, which buys camels and saddles" {
 }
 
 test "a new camel joins at once if the herd is in camp, and otherwise at the next well" {
-  var expedition = Expedition.new()
-  expedition.travel_to(109)
+  var expedition = expedition_at(109)
   obey(edit expedition, :buy_camel)
   expect expedition.crossing.camels.size == 3
 
@@ -108,8 +122,7 @@ test "with both duties off, he changes nothing" {
 }
 
 test "a camel that's sold on the march isn't paid for or logged, but its water is" {
-  var expedition = Expedition.new()
-  expedition.travel_to(89)
+  var expedition = expedition_at(89)
   for _ in 0..each(0..8) { pass_hour(edit expedition) }
   obey(edit expedition, :sell_camel)
   expect expedition.coins == 3 * 87 + 40
@@ -201,9 +214,7 @@ type Step = wait(Pause) | camel | sale | saddles | depot(Near) | assign(Near) | 
 test "whatever is ordered, and whenever, nobody goes thirsty and the herd gets across" (
   steps: List<Step>,
 ) {
-  var expedition = Expedition.new(), witness = Witness {}
-  expedition.travel_to(113)
-  expedition.coins = 2000
+  var expedition = expedition_at(113, coins: 2000), witness = Witness {}
   for step in steps {
     order: Order = match step {
       :wait(hours) => {

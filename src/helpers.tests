@@ -1,8 +1,21 @@
-// What the tests of several modules share.
+// What the tests of several modules share. To set up a game, see `expedition_at` in
+// expedition.tests.
 import ./expedition { Expedition, Order }
 import ./lookout { Lookout }
 import ./plan { Offset, Plan }
+import ./quartermaster { Quartermaster }
 import ./road { Gap }
+
+// When a test's game was saved.
+pub const start = Moment.from_ms(1_800_000_000_000)
+
+pub const up = "\x1b[A"
+pub const down = "\x1b[B"
+pub const right = "\x1b[C"
+pub const left = "\x1b[D"
+pub const escape = "\x1b"
+
+pub const on_both_duties = Quartermaster { is_buying: true, is_drafting: true }
 
 // The wells at which the record gaps start, from a published table (OEIS A002386).
 pub const record_wells: List<Size> = [

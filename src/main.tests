@@ -7,14 +7,11 @@ import extra/tui
 import server/scenarios {
   HostProcess, becomes_true, read_file, run_command, start_command, write_file,
 }
-import ./expedition { Expedition }
-import ./helpers { Tally, report_on }
+import ./expedition { Expedition, expedition_at }
+import ./helpers { Tally, down, escape, on_both_duties, report_on, right, up }
+import ./quartermaster { Quartermaster }
 import ./saved { Saved }
 
-const up = "\x1b[A"
-const down = "\x1b[B"
-const right = "\x1b[C"
-const escape = "\x1b"
 const save_file = "trek/expedition.json"
 
 fn screen(game: HostProcess) -> Text {
@@ -40,6 +37,10 @@ fn start_with_route(arguments: Str = "trek") -> HostProcess {
 fn quit(game: HostProcess) {
   game.type_text("q")
   expect game.wait_for_exit(1s) == 0
+}
+
+fn write_save(expedition: Expedition) {
+  write_file(save_file, json.encode(Saved { played_to: Clock.now(), expedition }))
 }
 
 fn saved_game() -> Saved {
@@ -80,17 +81,9 @@ test "a closed expedition catches up with one that stayed open" with scenarios {
   })
 }
 
-fn save_at_mile_113(coins: Int) {
-  var arrived = Expedition.new()
-  while arrived.crossing.gap.start < 113 { arrived.finish_gap() }
-  file = json.encode(Saved { played_to: Clock.now(), expedition: arrived })
-  io.make_folders("trek")
-  write_file(save_file, file.replace(`"coins":333`, `"coins":` + "{coins}"))
-}
-
 test "sales are there at the next start, and aren't paid again" with scenarios {
   scenarios.run(main, autostart: false, () => {
-    save_at_mile_113(coins: 1060)
+    write_save(expedition_at(113, coins: 1060))
     first = start_command("trek", has_terminal: true)
     press(first, "pccccc", " 0 coins")
     press(first, "xx", " 340 coins")
@@ -105,7 +98,7 @@ test "sales are there at the next start, and aren't paid again" with scenarios {
 
 test "the hire, the duties and my last plan are there at the next start" with scenarios {
   scenarios.run(main, autostart: false, () => {
-    save_at_mile_113(coins: 7000)
+    write_save(expedition_at(113, coins: 7000))
     first = start_command("trek", has_terminal: true)
     press(first, "p{up}{up}{right}{right}{up}hdb", "160 jars, 22+ h")
     quit(first)
@@ -121,7 +114,7 @@ test "the hire, the duties and my last plan are there at the next start" with sc
 
 test "hours that a pause was holding are played at the next start" with scenarios {
   scenarios.run(main, autostart: false, () => {
-    save_at_mile_113(coins: 24)
+    write_save(expedition_at(113, coins: 24))
     _ = tasks.sleep(24h * 10)
     came_back = Clock.now()
     first = start_command("trek", has_terminal: true)
@@ -145,7 +138,7 @@ test "Esc and any key that are read together act as they do one by one" with sce
   scenarios.run(main, autostart: false, () => {
     dialog = each("", "l")
     key = each("cxshbdu+-pl?q \t\r\x03\x1b".chars.map(letter => "{letter}") + [up, down, right])
-    save_at_mile_113(coins: 7000)
+    write_save(expedition_at(113, coins: 7000))
     write_file("twin/expedition.json", read_file(save_file) else panic("nothing was saved"))
     _ = tasks.sleep(1m)
 
@@ -333,18 +326,8 @@ test "it says so if there's no terminal" with scenarios {
   })
 }
 
-// Saves a game that has just reached this well, with a quartermaster who buys.
-fn save_with_buyer(well: Int, coins: Int, is_drafting: Bool) {
-  var arrived = Expedition.new()
-  while arrived.crossing.gap.start < well { arrived.finish_gap() }
-  hired = `"quartermaster":{"is_buying":true,"is_drafting":` + "{is_drafting}}"
-  file = json.encode(Saved { played_to: Clock.now(), expedition: arrived })
-    .replace(`"coins":` + "{arrived.coins}", `"coins":` + "{coins},{hired}")
-  write_file(save_file, file)
-}
-
 fn open_busy_game_after(absence: Duration) -> HostProcess {
-  save_with_buyer(well: 113, coins: 24, is_drafting: true)
+  write_save(expedition_at(113, coins: 24, quartermaster: on_both_duties))
   _ = tasks.sleep(absence)
   start_command("trek", has_terminal: true)
 }
@@ -373,7 +356,7 @@ test "being suspended for more than five seconds is reported as an absence" with
   scenarios.run(main, autostart: false, () => {
     (suspension, well, expected) =
       each((20s, 181, Tally { miles: 181 - 127, camels: 2 }), (4s, 139, Tally {}))
-    save_with_buyer(well: 127, coins: 42, is_drafting: false)
+    write_save(expedition_at(127, coins: 42, quartermaster: Quartermaster { is_buying: true }))
     game = start_command("trek", has_terminal: true)
     game.type_text("\x1a")
     _ = tasks.sleep(100ms)

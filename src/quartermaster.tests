@@ -1,6 +1,6 @@
 import random
 import ./draft { Trial }
-import ./expedition { Expedition, Order, Refusal }
+import ./expedition { Expedition, Order, Refusal, expedition_at }
 import ./lookout { Lookout }
 import ./plan { Offset }
 import ./road { Gap }
@@ -151,13 +151,9 @@ fn any_order(edit rng: random.Rng) -> Order {
 
 test "whatever is ordered, and whenever, he does what the model does" (coins: u16, seed: u32) {
   set_time_limit(120s)
-  var arrived = Expedition.new(), lookout = Lookout.new(), rng = random.new(seed)
-  while arrived.crossing.gap.start < 113 { arrived.finish_gap() }
+  var lookout = Lookout.new(), rng = random.new(seed)
   purse = Size(coins >> rng.below(8))
-  var game = json.decode<Expedition>(
-    json.encode(arrived).replace(`"coins":333`, `"coins":` + "{5000 + purse}")
-  )
-
+  var game = expedition_at(113, coins: 5000 + purse)
   game.obey(:hire, edit lookout)
   var model = Model { gap: game.crossing.gap, coins: purse, plan: game.plan, mine: game.plan }
   for _ in 0..40 {

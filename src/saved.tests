@@ -1,11 +1,11 @@
-import ./helpers { obey, pass_hour }
+import ./expedition { expedition_at }
+import ./helpers { obey, pass_hour, start }
 
 // Three hours into the gap after mile 113, when jars are in the sand and the guide is out.
 fn in_mid_crossing() -> Saved {
-  var busy = Expedition.new()
-  for _ in 0..2 { obey(edit busy, :assign_camel(2)) }
-  for _ in 0..111 + 3 { pass_hour(edit busy) }
-  Saved { played_to: Moment.from_ms(1_800_000_000_000), expedition: busy }
+  var busy = expedition_at(113, routes: [2, 2])
+  for _ in 0..3 { pass_hour(edit busy) }
+  Saved { played_to: start, expedition: busy }
 }
 
 test "an expedition reads back as it was, at every hour of a crossing" {

@@ -1,10 +1,9 @@
+import ./expedition { expedition_at }
 import ./helpers { obey, pass_hour }
 
 // The picture, as text, some hours after the caravan reached this well.
-fn picture(well: Int, hours: Int, progress: F64 = 0.0) -> List<Text> {
-  var expedition = Expedition.new(), frame = Frame.new((80, 8))
-  for mile in [2, 2, 4] { obey(edit expedition, :assign_camel(mile)) }
-  while expedition.crossing.gap.start < well { pass_hour(edit expedition) }
+fn picture(well: Size, hours: Int, progress: F64 = 0.0) -> List<Text> {
+  var expedition = expedition_at(well, routes: [2, 2, 4]), frame = Frame.new((80, 8))
   for _ in 0..hours { pass_hour(edit expedition) }
   draw(edit frame, expedition, progress)
   frame.text().lines().map(line => "{line}")
@@ -40,9 +39,8 @@ test "camels that are too close to draw apart are counted" {
 }
 
 test "a sold camel is in the picture until it's home" {
-  var expedition = Expedition.new(), frame = Frame.new((80, 8))
-  for mile in [2, 2, 4] { obey(edit expedition, :assign_camel(mile)) }
-  for _ in 0..111 + 2 { pass_hour(edit expedition) }
+  var expedition = expedition_at(113, routes: [2, 2, 4]), frame = Frame.new((80, 8))
+  for _ in 0..2 { pass_hour(edit expedition) }
   for _ in 0..2 { obey(edit expedition, :sell_camel) }
   draw(edit frame, expedition, 0.0)
   expect frame.text() == picture(113, 2).join("\n")

@@ -1,4 +1,4 @@
-const start = Moment.from_ms(1_800_000_000_000)
+import ./helpers { start }
 
 test "four hours pass each second, and parts of an hour add up" {
   var timekeeper = Timekeeper.new(start), hours = 0

@@ -2,29 +2,26 @@
 import json
 import extra/tui { Frame }
 import ./draft { Trial }
+import ./expedition { expedition_at }
 import ./forecast
-import ./helpers { Tally, gap_after, pass_hour, record_wells, report_on }
+import ./helpers { Tally, down, escape, gap_after, left, record_wells, report_on, right, start, up }
 import ./plan { Offset }
 import ./saved { Saved }
 
-const up = "\x1b[A"
-const down = "\x1b[B"
-const right = "\x1b[C"
-const left = "\x1b[D"
-const escape = "\x1b"
-
-const start = Moment.from_ms(1_800_000_000_000)
-
 type Player { app: App, session: ui.Session, now: Moment }
 
-// A player whose expedition has just reached the first well at or past this mile.
-fn player_at(mile: Int, absence: Duration = 0s) -> Player {
-  var travelled = Expedition.new()
-  while travelled.crossing.gap.start < mile { pass_hour(edit travelled) }
-  app = App.resume(Saved { played_to: start, expedition: travelled }, start + absence)
-  var player = Player { app, now: start + absence, session: ui.Session.new((80, 24)) }
+// Opens a game that was saved at `start`, and draws its first frame.
+fn Player.new(expedition: Expedition, absence: Duration = 0s) -> Player {
+  now = start + absence
+  app = App.resume(Saved { played_to: start, expedition }, now)
+  var player = Player { app, now, session: ui.Session.new((80, 24)) }
   _ = player.frame()
   player
+}
+
+// A player whose expedition has just reached this well by itself.
+fn player_at(well: Size, absence: Duration = 0s) -> Player {
+  Player.new(expedition_at(well), absence)
 }
 
 fn Player.frame(edit self) -> Frame {
@@ -230,8 +227,7 @@ fn late_player(well: Size, capacity: Int, figure: Int, herd_size: Int = 29) -> P
       "plan":\{"routes":[{List.filled(herd_size, "null").join(",")}]},"guide":\{"stride":{capacity / 3}},
       "hour":{figure},"coins":{figure},"log":[{entries.join(",")}]}}
     """
-  app = App.resume(json.decode_saved<Saved>(file), start)
-  Player { app, now: start, session: ui.Session.new((80, 24)) }
+  Player.new(json.decode_saved<Saved>(file).expedition)
 }
 
 test "the trips to go and the spare camels can be read a month into a game" {
@@ -247,11 +243,9 @@ test "nothing is cut off at 80 by 24, however large the figures grow" {
   expect not player.screen().contains("…")
 }
 
-// A paused game that has just reached mile 113, with 3 camels, loads of 8 and no plan.
-fn player_with(coins: Int) -> Player {
-  var player = player_at(113)
-  file = json.encode(player.app.to_saved()).replace(`"coins":333`, `"coins":` + "{coins}")
-  player.app = App.resume(json.decode_saved<Saved>(file), start)
+// A paused game that has just reached mile 113, with loads of 8 and no plan.
+fn player_with(coins: Size, camels: Size = 3) -> Player {
+  var player = Player.new(expedition_at(113, camels, coins: coins))
   _ = player.press("p")
   player
 }
@@ -262,29 +256,29 @@ fn Player.expect_refusal(edit self, key: Str, reason: Str) {
 }
 
 test "h hires a quartermaster once, with both duties off" {
-  var player = player_with(4999)
+  var player = player_with(coins: 4999)
   expect player.screen().contains("[h] quartermaster: 5,000")
   player.expect_refusal("h", "can't afford")
 
-  player = player_with(5012)
+  player = player_with(coins: 5012)
   screen = player.press("h")
   expect screen.contains(" 12 coins") and not screen.contains("5,000")
   expect screen.contains("[b] buying off  [d] drafting off")
   player.expect_refusal("h", "You have a quartermaster already.")
 
-  player = player_with(10_000)
+  player = player_with(coins: 10_000)
   _ = player.press("h")
   player.expect_refusal("h", "You have a quartermaster already.")
 }
 
 test "the quartermaster takes no row from the log" {
-  var player = player_with(5012)
+  var player = player_with(coins: 5012)
   screen = player.press(each("", "h"))
   for well in [7, 23, 89] { expect screen.contains("from mile {well}: ") }
 }
 
 test "b turns buying on, and he buys at once, even in a pause" {
-  var player = player_with(7000)
+  var player = player_with(coins: 7000)
   player.expect_refusal("b", "You have no quartermaster.")
   screen = player.press("hb")
   expect screen.contains("buying on") and screen.contains("8 of 8 camels spare")
@@ -293,7 +287,7 @@ test "b turns buying on, and he buys at once, even in a pause" {
 }
 
 test "d turns drafting on, and he changes the plan at once" {
-  var player = player_with(5012)
+  var player = player_with(coins: 5012)
   player.expect_refusal("d", "You have no quartermaster.")
   screen = player.press("hd")
   expect screen.contains("changed the plan") and screen.contains("drafting on")
@@ -309,7 +303,7 @@ test "d turns drafting on, and he changes the plan at once" {
 const good_plan_keys = "{left} {right} {right}{right}{up}{up}{right}{right}{up}"
 
 test "he keeps a plan that's better than his draft" {
-  var player = player_with(5012)
+  var player = player_with(coins: 5012)
   expect player.press(good_plan_keys).contains("128 jars, 38+ h")
   mine = player.app.expedition.plan
   screen = player.press("hd")
@@ -323,7 +317,7 @@ test "he keeps a plan that's better than his draft" {
 }
 
 test "he drafts once, after all of his buying" {
-  var player = player_with(7000)
+  var player = player_with(coins: 7000)
   screen = player.press("{up}{up}{right}{right}{up}hdb")
   expect screen.contains(" 540 coins") and screen.contains("saddles, 10→12 jars")
   expect plan_row(screen, "mile") == "▲2 ▲4 (≈)" and plan_row(screen, "camels") == "5 3"
@@ -331,7 +325,7 @@ test "he drafts once, after all of his buying" {
 }
 
 test "he drafts after each purchase of mine" {
-  var player = player_with(7000)
+  var player = player_with(coins: 7000)
   expect player.press("hdc").contains("0 of 4 camels spare")
   expect plan_row(player.press("cccs"), "camels") == "4 3"
 
@@ -341,14 +335,14 @@ test "he drafts after each purchase of mine" {
 }
 
 test "u is refused without a quartermaster, or before he has replaced the plan" {
-  var player = player_with(5012)
+  var player = player_with(coins: 5012)
   player.expect_refusal("u", "You have no quartermaster.")
   _ = player.press("h")
   player.expect_refusal("u", "The plan is yours already.")
 }
 
 test "a refused arrow leaves drafting on, and u brings back the empty plan" {
-  var player = player_with(5012)
+  var player = player_with(coins: 5012)
   expect player.press("hd").contains("[u] your plan")
   player.expect_refusal(up, "No camel is spare.")
   _ = player.press(left)
@@ -362,7 +356,7 @@ test "a refused arrow leaves drafting on, and u brings back the empty plan" {
 }
 
 test "a draft that I've changed is my plan, and buying goes on" {
-  var player = player_with(7000)
+  var player = player_with(coins: 7000)
   screen = player.press("hdccccsc" + "b" + each(" ", up, down))
   expect screen.contains("Drafting is off") and screen.contains("buying on  [d] drafting off")
   player.expect_refusal("u", "The plan is yours already.")
@@ -379,7 +373,7 @@ test "a draft that I've changed is my plan, and buying goes on" {
 }
 
 test "turning drafting off doesn't make his draft mine" {
-  var player = player_with(5012)
+  var player = player_with(coins: 5012)
   expect player.press("hddu").contains("3 of 3 camels spare")
 }
 
@@ -401,7 +395,7 @@ fn Player.catch_up(edit self) -> Text {
 }
 
 test "after a day away with both duties on, it says what he bought" {
-  var player = player_with(5012)
+  var player = player_with(coins: 5012)
   _ = player.press("hbd")
   player.come_back_after(24h)
   screen = player.catch_up()
@@ -415,7 +409,7 @@ test "after a day away with both duties on, it says what he bought" {
 }
 
 test "what I buy while it catches up isn't put down to him" {
-  var player = player_with(7000)
+  var player = player_with(coins: 7000)
   _ = player.press("h")
   player.come_back_after(1m)
   expect player.press("cs").contains("of 4 camels")
@@ -467,22 +461,8 @@ test "nothing that the quartermaster adds is cut off at 80 by 24" {
   for key in "bhhubdudd ddb".chars { expect not player.press("{key}").contains("…") }
 }
 
-// The same as `player_with`, for a herd that arrived with 3 camels or more.
-fn player_with_herd(camels: Int, coins: Int) -> Player {
-  herd = List.filled(camels, "null").join(",")
-  var travelled =
-    json.decode<Expedition>(json.encode(Expedition.new()).replace("null,null,null", herd))
-  while travelled.crossing.gap.start < 113 { pass_hour(edit travelled) }
-  file = json.encode(Saved { played_to: start, expedition: travelled })
-    .replace(`"coins":` + "{travelled.coins}", `"coins":` + "{coins}")
-  app = App.resume(json.decode_saved<Saved>(file), start)
-  var player = Player { app, now: start, session: ui.Session.new((80, 24)) }
-  _ = player.press("p")
-  player
-}
-
 test "x sells a camel for half of what it would cost to buy back, even in a pause" {
-  var player = player_with_herd(8, coins: 0)
+  var player = player_with(coins: 0, camels: 8)
   expect player.screen().contains("[x] sell a camel: 205 ") and player.screen().contains("190+ h")
   var screen = player.press("x")
   expect screen.contains("Sold a camel for 205 coins.") and not screen.contains("Buying")
@@ -494,7 +474,7 @@ test "x sells a camel for half of what it would cost to buy back, even in a paus
 }
 
 test "the log and the next well's coins go by the smaller herd" {
-  var player = player_with(100)
+  var player = player_with(coins: 100)
   var screen = player.press("cx")
   expect screen.contains(" 60 coins") and screen.contains("3 of 3 camels spare")
   screen = player.press("x")
@@ -507,7 +487,7 @@ test "the log and the next well's coins go by the smaller herd" {
 }
 
 test "a spare camel goes first, and then one from the farthest route, whose depot stays" {
-  var player = player_with_herd(4, coins: 0)
+  var player = player_with(coins: 0, camels: 4)
   var screen = player.press("{up}{up}{right}{right}{up}x")
   expect plan_row(screen, "camels") == "2 1 guide" and screen.contains("0 of 3 camels spare")
 
@@ -518,7 +498,7 @@ test "a spare camel goes first, and then one from the farthest route, whose depo
 }
 
 test "a sale turns buying off, and he drafts after it" {
-  var player = player_with(7000)
+  var player = player_with(coins: 7000)
   screen = player.press("{up}{up}{right}{right}{up}hdbx")
   expect screen.contains("Sold a camel for 205 coins. The herd is 7. Buying is off.")
   expect screen.contains(" 745 coins") and screen.contains("buying off  [d] drafting on  [u]")
@@ -529,14 +509,14 @@ test "a sale turns buying off, and he drafts after it" {
 const three_route_keys = "{up}{up}{right}{right}{up}{right}{right}{up}"
 
 test "u brings my plan back without the camels that I no longer have" {
-  var player = player_with_herd(5, coins: 5000)
+  var player = player_with(coins: 5000, camels: 5)
   screen = player.press(three_route_keys + "hdxxu")
   expect screen.contains(" 100 coins") and screen.contains("│ 136 jars, 46+ h")
   expect plan_row(screen, "mile") == "▲2 ▲4 ▲6 (≈)" and plan_row(screen, "camels") == "2 1 guide"
 }
 
 test "u brings all of my plan back if I've bought the camels again" {
-  var player = player_with_herd(5, coins: 5100)
+  var player = player_with(coins: 5100, camels: 5)
   _ = player.press(three_route_keys)
   mine = player.app.expedition.plan
   _ = player.press("hdxx")
@@ -546,14 +526,14 @@ test "u brings all of my plan back if I've bought the camels again" {
 }
 
 test "x is refused for the last camel, and then leaves buying on" {
-  var player = player_with(4920)
+  var player = player_with(coins: 4920)
   expect player.press("xxhb").contains("[x] can't sell a camel")
   player.expect_refusal("x", "You can't sell your last camel.")
   expect player.screen().contains("buying on")
 }
 
 test "a second sale at the same price is told of for its full time" {
-  var player = player_with(100)
+  var player = player_with(coins: 100)
   _ = player.press("x")
   _ = player.wait(4)
   _ = player.press(each("x", "cx"))
@@ -582,7 +562,7 @@ test "nothing that a sale adds is cut off at 80 by 24" {
 
 // A game that had just reached mile 113 with 24 coins and no plan, opened after this absence.
 fn plain_game_after(absence: Duration) -> Player {
-  var player = player_with(24)
+  var player = player_with(coins: 24)
   player.come_back_after(absence)
   player
 }
@@ -610,7 +590,7 @@ type KeyIndex = Int where 0 <= it < all_keys.size
 test "after any keys, Esc closes a dialog, or else gives up the hours that are left" (
   keys: List<KeyIndex>,
 ) {
-  var player = player_with(7000)
+  var player = player_with(coins: 7000)
   player.come_back_after(24h)
   for key in keys { _ = player.press(all_keys[key]) }
   before = player.app
@@ -760,7 +740,7 @@ test "a key that's read before the first frame after Ctrl-Z comes after the time
 
 // The same as `plain_game_after`, with a quartermaster who has both duties on.
 fn busy_game_after(absence: Duration) -> Player {
-  var player = player_with(5024)
+  var player = player_with(coins: 5024)
   _ = player.press("hbd")
   player.come_back_after(absence)
   player
