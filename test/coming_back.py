@@ -4,20 +4,16 @@ import re
 import sys
 import time
 from concurrent.futures import ThreadPoolExecutor
-from datetime import datetime
+from datetime import datetime, timedelta
 from signal import SIGHUP
 
 sys.dont_write_bytecode = True
-from terminal_game import ENTER, ESCAPE, Game, old_save, read_save, screen, write_save
-
-
-def leave(folder, days, **changes):
-    write_save(folder, {**read_save(folder)["expedition"], **changes}, hours_ago=24 * days)
+from terminal_game import ENTER, ESCAPE, Game, leave, old_save, read_save, screen
 
 
 def busy_game_after(days):
     folder = old_save(113, width=14, camels=3, capacity=8, coins=24)
-    leave(folder, days, quartermaster={"is_buying": True, "is_drafting": True})
+    leave(folder, timedelta(days=days), quartermaster={"is_buying": True, "is_drafting": True})
     return folder
 
 
@@ -84,7 +80,7 @@ def thaw_late_and_quit(game):
 
 def ctrl_z_is_an_absence():
     folder = old_save(127, width=4, camels=3, capacity=8, coins=42)
-    leave(folder, days=0, quartermaster={"is_buying": True})
+    leave(folder, quartermaster={"is_buying": True})
     with Game(folder, ["bash", "-mc", '"$0" "$1"; echo suspended; read; fg']) as game:
         game.wait_for("buying on")
         game.press("\x1a")
@@ -99,14 +95,14 @@ def ctrl_z_is_an_absence():
 
 def esc_and_q_both_act_between_slow_frames(seconds_apart):
     folder = old_save(155_921, width=86, camels=27, capacity=14, coins=0)
-    leave(folder, days=0, quartermaster={})
+    leave(folder, quartermaster={})
     with Game(folder) as game:
         game.wait_for("drafting off")
         game.press("d")
         game.wait_for("drafting on")
         game.quit()
 
-    leave(folder, days=30)
+    leave(folder, timedelta(days=30))
     with Game(folder) as game:
         game.wait_for("hours to go", is_catching_up=True)
         game.watch(0.3)

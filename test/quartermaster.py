@@ -2,9 +2,10 @@
 """Times the quartermaster's work in the built program, $PROGRAM, early and late in a game."""
 import os
 import sys
+from datetime import timedelta
 
 sys.dont_write_bytecode = True
-from terminal_game import Game, old_save, read_save, write_save
+from terminal_game import Game, leave, old_save, read_save
 
 
 def cpu_seconds(game):
@@ -22,7 +23,7 @@ def day_away(folder):
         game.wait_for("buying on  [d] drafting on")
         game.quit()
 
-    write_save(folder, read_save(folder)["expedition"], hours_ago=24)
+    leave(folder, timedelta(days=1))
     with Game(folder) as game:
         game.wait_for("The quartermaster bought")
         assert cpu_seconds(game) < 2, cpu_seconds(game)

@@ -1,7 +1,6 @@
 """Runs the built program, $PROGRAM, on a terminal that a test can freeze."""
 import codecs
 import collections
-import datetime
 import fcntl
 import json
 import os
@@ -13,6 +12,7 @@ import subprocess
 import tempfile
 import termios
 import time
+from datetime import datetime, timedelta, timezone
 
 ENTER, ESCAPE, UP, DOWN, RIGHT = "\r", "\x1b", "\x1b[A", "\x1b[B", "\x1b[C"
 
@@ -130,11 +130,16 @@ def read_save(folder):
         return json.load(file)
 
 
-def write_save(folder, expedition, hours_ago=0):
-    played_to = datetime.datetime.now(datetime.timezone.utc) - datetime.timedelta(hours=hours_ago)
+def write_save(folder, expedition, absence=timedelta()):
+    played_to = datetime.now(timezone.utc) - absence
     saved = {"played_to": played_to.strftime("%Y-%m-%dT%H:%M:%S.%fZ"), "expedition": expedition}
     with open(f"{folder}/expedition.json", "w") as file:
         json.dump(saved, file)
+
+
+def leave(folder, absence=timedelta(), **changes):
+    """Dates the folder's save this long ago, and changes these fields of its expedition."""
+    write_save(folder, {**read_save(folder)["expedition"], **changes}, absence)
 
 
 def old_save(well, width, camels, capacity, coins):
@@ -160,18 +165,19 @@ def old_save(well, width, camels, capacity, coins):
     return folder
 
 
-def folder_at_mile_113():
-    """Its expedition opens in the gap at mile 113, with 3 camels and 512 coins."""
+def new_save():
+    """Returns a folder in which the game has saved an expedition that hasn't set out."""
     folder = new_folder()
     with Game(folder) as game:
         game.wait_for("carry on")
         game.quit()
+    return folder
 
-    # It takes 111 hours to get there, in which each camel earns 111 coins.
-    saved = read_save(folder)
-    saved["expedition"]["coins"] = 512 - 3 * 111
-    start = datetime.datetime.now(datetime.timezone.utc) - datetime.timedelta(seconds=111 / 4)
-    saved["played_to"] = start.strftime("%Y-%m-%dT%H:%M:%S.%fZ")
-    with open(f"{folder}/expedition.json", "w") as file:
-        json.dump(saved, file)
+
+def folder_at_mile_113():
+    """Its expedition opens in the gap at mile 113, with 3 camels and 512 coins."""
+    folder = new_save()
+
+    # It takes 111 hours to get there, at 4 a second, in which each camel earns 111 coins.
+    leave(folder, timedelta(seconds=111 / 4), coins=512 - 3 * 111)
     return folder
