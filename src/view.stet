@@ -11,7 +11,7 @@ import ./scene
 import ./supply_line
 import ./timekeeper { Timekeeper }
 
-const frame_time = 50ms
+pub const frame_time = 50ms
 const notice_time = 5s
 const highlight = Style { color: :yellow, bold: true }
 

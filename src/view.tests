@@ -1,50 +1,9 @@
-// A Session runs the view with no terminal.
-import json
-import extra/tui { Frame }
 import ./draft { Trial }
-import ./expedition { expedition_at }
 import ./forecast
-import ./helpers { Tally, down, escape, gap_after, left, record_wells, report_on, right, start, up }
+import ./helpers { down, escape, left, right, start, up }
 import ./plan { Offset }
-import ./saved { Saved }
-
-type Player { app: App, session: ui.Session, now: Moment }
-
-// Opens a game that was saved at `start`, and draws its first frame.
-fn Player.new(expedition: Expedition, absence: Duration = 0s) -> Player {
-  now = start + absence
-  app = App.resume(Saved { played_to: start, expedition }, now)
-  var player = Player { app, now, session: ui.Session.new((80, 24)) }
-  _ = player.frame()
-  player
-}
-
-// A player whose expedition has just reached this well by itself.
-fn player_at(well: Size, absence: Duration = 0s) -> Player {
-  Player.new(expedition_at(well), absence)
-}
-
-fn Player.frame(edit self) -> Frame {
-  drawn = @session.render((edit provider) => with ui.View = edit provider { show(edit @app, @now) })
-  @app.mark_shown()
-  drawn
-}
-
-fn Player.screen(edit self) -> Text { @frame().text() }
-
-fn Player.press(edit self, keys: Str) -> Text {
-  @session.send_keys(keys)
-  @screen()
-}
-
-fn Player.wait(edit self, seconds: Int) -> Text {
-  for _ in 0..seconds {
-    @now += 1s
-    @session.advance(1s)
-    _ = @frame()
-  }
-
-  @screen()
+import ./player {
+  Player, busy_game_after, late_player, plain_game_after, plan_row, player_at, player_with,
 }
 
 test "the expedition moves by itself, and its records appear in the log" {
@@ -80,12 +39,6 @@ test "c and s buy a camel and saddles, or say why not for a few seconds" {
   expect player.press("cs").contains("147 coins  [c] camel: 120  [s] saddles, 10→12 jars: 800")
   expect player.press("s").contains("can't afford")
   expect not player.wait(5).contains("can't afford")
-}
-
-// The words after the title in a row of the plan.
-fn plan_row(screen: Str, title: Str) -> Text {
-  row = screen.lines().first_where(line => line.starts_with("│ {title}")) else panic("no {title}")
-  row.words().filter(word => word != "│" and word != "·")[1..].join(" ")
 }
 
 test "at first the plan is all the guide's, and is tried on the first gap that needs one" {
@@ -209,27 +162,6 @@ test "a long absence is played a part at a time, and Esc gives up the rest" {
   expect player.app.to_saved().played_to == player.now
 }
 
-// A player who's at the record gap after this well with no plan, and one camel nearly home.
-// The coins, the hours and the jars, in this gap and in the log, are all about `figure`.
-fn late_player(well: Size, capacity: Int, figure: Int, herd_size: Int = 29) -> Player {
-  width = gap_after(well).width
-  piles = List.filled(width + 1, "\{}").join(",")
-  camels = `{"mile":0},`.repeat(herd_size - 1)
-    + `{"mile":1,"water":1,"stops":[{"mile":0,"arrives_with":0,"leaves_with":0}]}`
-  entries = record_wells.filter(earlier => earlier < well).map(earlier => {
-    "\{\"gap\":{earlier},\"jars_spent\":{figure},\"jars_abandoned\":0,\"camels\":3,\"hours\":{figure}}"
-  })
-
-  file = """
-    \{"played_to":"{start}","expedition":\{
-      "crossing":\{"gap":{well},"capacity":{capacity},"camels":[{camels}],"piles":[{piles}],
-        "drawn":{figure},"drunk":{figure - 1}},
-      "plan":\{"routes":[{List.filled(herd_size, "null").join(",")}]},"guide":\{"stride":{capacity / 3}},
-      "hour":{figure},"coins":{figure},"log":[{entries.join(",")}]}}
-    """
-  Player.new(json.decode_saved<Saved>(file).expedition)
-}
-
 test "the trips to go and the spare camels can be read a month into a game" {
   var player = late_player(1_357_201, capacity: 36, figure: 1_539_468)
   screen = player.screen()
@@ -241,18 +173,6 @@ test "nothing is cut off at 80 by 24, however large the figures grow" {
   figure = 10.pow(each(4, 6, 7, 9, 12, 15)) - 1
   var player = late_player(well, capacity: each(8, 36, 60), figure)
   expect not player.screen().contains("…")
-}
-
-// A paused game that has just reached mile 113, with loads of 8 and no plan.
-fn player_with(coins: Size, camels: Size = 3) -> Player {
-  var player = Player.new(expedition_at(113, camels, coins: coins))
-  _ = player.press("p")
-  player
-}
-
-fn Player.expect_refusal(edit self, key: Str, reason: Str) {
-  before = @app.to_saved()
-  expect @press(key).contains(reason) and @app.to_saved() == before
 }
 
 test "h hires a quartermaster once, with both duties off" {
@@ -375,23 +295,6 @@ test "a draft that I've changed is my plan, and buying goes on" {
 test "turning drafting off doesn't make his draft mine" {
   var player = player_with(coins: 5012)
   expect player.press("hddu").contains("3 of 3 camels spare")
-}
-
-fn Player.come_back_after(edit self, absence: Duration) {
-  file = json.encode(@app.to_saved())
-  @now += absence
-  @app = App.resume(json.decode_saved<Saved>(file), @now)
-  @session = ui.Session.new((80, 24))
-  _ = @frame()
-}
-
-fn Player.catch_up(edit self) -> Text {
-  while @app.timekeeper.hours_due() > 0 {
-    @session.advance(frame_time)
-    _ = @frame()
-  }
-
-  @screen()
 }
 
 test "after a day away with both duties on, it says what he bought" {
@@ -560,13 +463,6 @@ test "nothing that a sale adds is cut off at 80 by 24" {
   for key in "hbxxx".chars { expect not player.press("{key}").contains("…") }
 }
 
-// A game that had just reached mile 113 with 24 coins and no plan, opened after this absence.
-fn plain_game_after(absence: Duration) -> Player {
-  var player = player_with(coins: 24)
-  player.come_back_after(absence)
-  player
-}
-
 test "Esc gives up the rest of an absence while a notice is shown" {
   (key, notice, camels): (Str, Str, Int) =
     each(("x", "Sold a camel", 2), ("b", "no quartermaster", 3))
@@ -623,110 +519,6 @@ test "the hours that are left stay on the screen while I mend my plan" {
   expect screen.contains("No camel shuttles") and screen.contains("345,600 hours to go")
 }
 
-table Stroke | bytes: Str {
-  pause      | "p"
-  help       | "?"
-  log        | "l"
-  enter      | "\r"
-  escape     | "\x1b"
-  camel      | "c"
-  sale       | "x"
-  saddles    | "s"
-  buying     | "b"
-}
-
-// The long one takes two frames to play.
-table Absence | hours: Int {
-  brief       | 21
-  short       | 400
-  long        | 50_400
-}
-
-// A frame of up to 5 seconds is no absence.
-type FrameHours = Int where 1 <= it <= 20
-
-type Step = frame(FrameHours) | press(Stroke) | close(Absence?) | suspend(Absence)
-
-// A player who keeps their own account of the game, by the rules in NOTES.md.
-type Auditor {
-  player: Player,
-  hours_owed: Int = 0,
-  is_paused: Bool = false,
-  dialog: Stroke? = none,
-  untold: Tally = Tally {},
-  last_report: Tally = Tally {},
-  report_hours_left: Int = 0,
-}
-
-fn Auditor.is_held(self) -> Bool { @is_paused or @dialog is some(:help) }
-
-fn Auditor.play_frame(edit self, hours: Int) {
-  before = @player.app.expedition
-  @player.now += 250ms * hours
-  @player.session.advance(250ms * hours)
-  _ = @player.frame()
-  after = @player.app.expedition
-  @report_hours_left -= hours
-  if @is_held() {
-    expect after == before
-    return
-  }
-
-  if @hours_owed > 0 {
-    @untold.miles += after.crossing.gap.start - before.crossing.gap.start
-    @untold.records += after.log.size - before.log.size
-    @untold.camels += after.plan.routes.size - before.plan.routes.size
-    @untold.saddles += (after.crossing.capacity - before.crossing.capacity) / 2
-  }
-
-  @hours_owed += hours
-  expect after.hour - before.hour == min(@hours_owed, 50_000)
-  @hours_owed -= after.hour - before.hour
-}
-
-fn Auditor.press(edit self, stroke: Stroke) {
-  hour = @player.app.expedition.hour
-  _ = @player.press(stroke.bytes)
-  expect @player.app.expedition.hour == hour
-  if @dialog is not none {
-    if stroke is :enter | :escape { @dialog = none }
-  } else if stroke is :help | :log {
-    @dialog = stroke
-  } else if stroke is :pause {
-    @is_paused = not @is_paused
-  } else if stroke is :escape {
-    @hours_owed = 0
-  }
-}
-
-fn Auditor.follow(edit self, step: Step) {
-  match step {
-    :frame(hours) => @play_frame(hours)
-    :press(stroke) => @press(stroke)
-    :close(absence) => {
-      hours = absence?.hours else 0
-      _ = @player.press("q")
-      @player.come_back_after(250ms * hours)
-      (@is_paused, @dialog, @report_hours_left) = (false, none, 0)
-      @hours_owed += hours
-    }
-    :suspend(absence) => {
-      // The game wakes at the next step, which may be a key.
-      @player.now += 250ms * absence.hours
-      if not @is_held() { @hours_owed += absence.hours }
-    }
-  }
-}
-
-test "each hour away is played once unless I give it up, and none in a pause or the help" (
-  steps: [Step; 24],
-) {
-  var auditor = Auditor { player: plain_game_after(0s) }
-  for step in steps { auditor.follow(step) }
-  auditor.follow(:frame(1))
-  expect auditor.player.app.timekeeper.hours_due() == auditor.hours_owed
-}
-
 test "a key that's read before the first frame after Ctrl-Z comes after the time away" {
   (before, after, hours_left): (Str, Str, Int) =
     each(("", escape, 0), ("", "p", 80), ("", "?", 80), ("p", "p", 0), ("?", "\r", 0))
@@ -736,14 +528,6 @@ test "a key that's read before the first frame after Ctrl-Z comes after the time
   _ = player.press(after)
   player.app.tick(player.now)
   expect player.app.expedition.hour == 111 and player.app.timekeeper.hours_due() == hours_left
-}
-
-// The same as `plain_game_after`, with a quartermaster who has both duties on.
-fn busy_game_after(absence: Duration) -> Player {
-  var player = player_with(coins: 5024)
-  _ = player.press("hbd")
-  player.come_back_after(absence)
-  player
 }
 
 test "the report waits for the log or the help to close, and then gets its five seconds" {
@@ -757,27 +541,4 @@ test "the report waits for the log or the help to close, and then gets its five 
   expect screen.contains("miles gained, 13 record gaps crossed.")
   expect screen.contains("The quartermaster bought 28 camels and 14 saddles.")
   expect not player.wait(1).contains("While you were away")
-}
-
-// All that's untold is due as soon as the game has caught up and is at the main screen.
-fn Auditor.check_report(edit self) {
-  if @dialog is not none { return }
-  if @hours_owed == 0 and @untold != Tally {} {
-    @last_report = replace(edit @untold, Tally {})
-    @report_hours_left = 20
-  }
-
-  expect report_on(@player.screen()) == if @report_hours_left > 0 { @last_report } else { Tally {} }
-}
-
-test "the reports add up to what happened while I was away, and each is shown for its time" (
-  steps: [Step; 24],
-) {
-  set_time_limit(120s)
-  var auditor = Auditor { player: busy_game_after(100s), hours_owed: 400 }
-  ending: List<Step> = [:frame(1), :press(:enter), :press(:escape), :frame(19), :frame(1)]
-  for step in steps[..] + ending {
-    auditor.follow(step)
-    auditor.check_report()
-  }
 }
