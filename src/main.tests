@@ -1,4 +1,5 @@
 // These tests run the real main on a simulated machine, where waiting takes no time.
+import file_details
 import io
 import json
 import tasks
@@ -285,6 +286,48 @@ test "with no folder named, it's saved under the home folder" with scenarios {
   scenarios.run(main, autostart: false, settings: ["HOME=/home/ann"], () => {
     quit(start_with_route(""))
     expect read_file("/home/ann/.local/state/wells/expedition.json") is not none
+  })
+}
+
+test "XDG_STATE_HOME comes before the home folder" with scenarios {
+  scenarios.run(
+    main,
+    autostart: false,
+    settings: ["XDG_STATE_HOME=/state", "HOME=/home/ann"],
+    () => {
+      io.make_folders("/home/ann")
+      quit(start_with_route(""))
+      expect read_file("/state/wells/expedition.json") is not none
+      expect io.list_names("/home/ann").is_empty()
+    },
+  )
+}
+
+test "with no folder named and no home folder, it doesn't start" with scenarios {
+  scenarios.run(main, autostart: false, () => {
+    outcome = run_command("")
+    expect outcome.exit_code == 2
+    expect outcome.stderr == "wells: HOME: it isn't set, so name a folder for the expedition\n"
+  })
+}
+
+test "the folder may be a link, but the file in it may not" with scenarios {
+  scenarios.run(main, autostart: false, () => {
+    quit(start_with_route())
+    file_details.make_symlink("trek", at: "shortcut")
+    game = start_command("shortcut", has_terminal: true)
+    press(game, up, "1 of 3 camels spare")
+    quit(game)
+    expect saved_expedition().plan.camels_on(2) == 2
+
+    link: Path = "other/expedition.json"
+    io.make_folders("other")
+    file_details.make_symlink("../trek/expedition.json", at: link)
+    before = (io.read_text(link), file_details.link_target(link))
+    refused = start_command("other", has_terminal: true)
+    expect refused.wait_for_exit(1s) == 1
+    expect screen(refused).contains("can't read the saved expedition")
+    expect read_file(save_file) == before.0 and file_details.link_target(link) == before.1
   })
 }
 

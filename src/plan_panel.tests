@@ -1,5 +1,5 @@
 import ./helpers { down, left, right, up }
-import ./player { plan_row, player_at }
+import ./player { late_player, plan_row, player_at }
 
 type Near = Int where 1 <= it <= 6
 
@@ -71,4 +71,13 @@ test "with any plan, Tab goes to the most hours of those in red" (
   in_red = outlook.depots.filter(depot => depot.is_slowest)
   chosen = in_red.first_where(depot => depot.mile == player.app.cursor) else panic("it isn't red")
   expect in_red.all(depot => depot.hours <= chosen.hours)
+}
+
+test "larger saddles that bring the depots just within reach make the plan far slower" {
+  var player = late_player(31_397, capacity: 20, figure: 100_000, herd_size: 6)
+  for mile in 10..=60 by 10 { player.app.give(:assign_camel(mile)) }
+  expect player.screen().contains("│ 142k jars, 102k+ h")
+  expect player.exact_forecast() == (142_560, 102_532)
+  expect player.press("s").contains("│ 10M jars, 8784k+ h")
+  expect player.exact_forecast() == (10_629_432, 8_784_672)
 }

@@ -4,6 +4,7 @@ import json
 import extra/term_ui as ui
 import extra/tui { Frame }
 import ./app { App }
+import ./draft { Trial }
 import ./expedition { Expedition, expedition_at }
 import ./helpers { gap_after, record_wells, start }
 import ./saved { Saved }
@@ -112,6 +113,14 @@ pub fn Player.catch_up(edit self) -> Text {
 pub fn Player.expect_refusal(edit self, key: Str, reason: Str) {
   before = @app.to_saved()
   expect @press(key).contains(reason) and @app.to_saved() == before
+}
+
+// The jars and the hours of the plan's forecast, which the screen would round.
+pub fn Player.exact_forecast(self) -> (Size, Size) {
+  expedition = @app.expedition
+  trial = Trial.new(@app.planning_gap(), expedition.crossing, expedition.guide)
+  outlook = trial.forecast(expedition.plan)
+  (outlook.jars, outlook.min_hours)
 }
 
 // The words after the title in a row of the plan.

@@ -1,5 +1,6 @@
 import ./expedition { expedition_at }
-import ./helpers { obey, pass_hour }
+import ./helpers { obey, pass_hour, right }
+import ./player { Player }
 
 // The picture, as text, some hours after the caravan reached this well.
 fn picture(well: Size, hours: Int, progress: F64 = 0.0) -> List<Text> {
@@ -7,6 +8,20 @@ fn picture(well: Size, hours: Int, progress: F64 = 0.0) -> List<Text> {
   for _ in 0..hours { pass_hour(edit expedition) }
   draw(edit frame, expedition, progress)
   frame.text().lines().map(line => "{line}")
+}
+
+// Each mark on the road in the gap at mile 113, with its mile and the jars that are written below.
+fn marks_on(screen: Str) -> List<(Char, Int, Int)> {
+  (marks, captions) = (screen.lines()[7].char_list(), screen.lines()[8])
+  var found = List<(Char, Int, Int)>()
+  for mile in 1..14 {
+    column = 20 + 4 * mile
+    if marks[column] == '·' { continue }
+    jars = captions[column - 1..=column + 1].trim().to_int() else panic("the mark has no jars")
+    found.push((marks[column], mile, jars))
+  }
+
+  found
 }
 
 test "wells are drawn at the primes, four columns to a mile, with their numbers" {
@@ -22,6 +37,15 @@ test "the player's depots and the guide's are marked, above their jars" {
   rows = picture(113, 7)
   expect rows[6].contains("▲") and rows[6].contains("△")
   expect rows[7].words().list() == ["109", "113", "14", "4", "0", "127"]
+}
+
+test "the jars of a depot that's taken away stay in the picture" {
+  var player = Player.new(expedition_at(113, routes: [3]), absence: 250ms * 3)
+  _ = player.catch_up()
+  at_first = marks_on(player.press("p{right}"))
+  expect at_first == [('▲', 3, 2), ('△', 5, 0), ('△', 7, 0)]
+  expect marks_on(player.press(" ")) == [('△', 2, 0), ('∘', 3, 2), ('△', 4, 0), ('△', 6, 0)]
+  expect marks_on(player.press(" ")) == at_first
 }
 
 test "shuttles face the way that they're walking, and move between hours" {

@@ -19,6 +19,16 @@ test "p stops the clock and starts it again" {
   expect player.wait(1).contains("well 3 ")
 }
 
+test "= raises the pace as + does, and - lowers it" {
+  var player = player_at(2)
+  player.app = App.begin(player.now)
+  _ = player.frame()
+  _ = player.press("\r")
+  for (key, factor) in [("=", 4), ("=", 16), ("-", 4), ("-", 1)] {
+    expect player.press(key).lines()[0].trim().ends_with("pace ×{factor}")
+  }
+}
+
 test "a fast pace lasts until a record gap needs depots, and can be chosen again there" {
   var player = player_at(2)
   expect player.press("++-").contains("pace ×4")

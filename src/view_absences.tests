@@ -1,5 +1,5 @@
 // Coming back from an absence, as the player sees it: catching up, and then the report.
-import ./helpers { down, escape, left, right, start, up }
+import ./helpers { Tally, down, escape, left, report_on, right, start, up }
 import ./player { busy_game_after, plain_game_after, player_at, player_with }
 
 const all_keys: List<Text> = "cxshbdu+-pl? \t\r".chars.map(key => "{key}") + [up, down, left, right]
@@ -121,4 +121,19 @@ test "the report waits for the log or the help to close, and then gets its five 
   expect screen.contains("miles gained, 13 record gaps crossed.")
   expect screen.contains("The quartermaster bought 28 camels and 14 saddles.")
   expect not player.wait(1).contains("While you were away")
+}
+
+test "a notice goes below the report, and each has its own five seconds" {
+  notice = "You have a quartermaster already."
+  var player = busy_game_after(24h * 3)
+  _ = player.catch_up()
+  _ = player.wait(2)
+  lines = player.press("h").lines().map(line => "{line}")
+  top = lines.find_where(line => line.contains("While you were away")) else panic("it isn't shown")
+  expect lines[top + 1].contains("The quartermaster bought") and lines[top + 2].contains(notice)
+
+  var screen = player.wait(4)
+  expect screen.contains(notice) and report_on(screen) == Tally {}
+  screen = player.wait(2)
+  expect not screen.contains(notice) and report_on(screen) == Tally {}
 }

@@ -1,19 +1,10 @@
 // Hiring the quartermaster and giving him orders, as the player sees it.
-import ./draft { Trial }
 import ./helpers { down, left, right, start, up }
 import ./plan { Offset }
-import ./player { Player, late_player, plan_row, player_with }
+import ./player { late_player, plan_row, player_with }
 
 // Places depots at miles 1, 2, 4 and 6, with two camels on the route to 4 and one on that to 6.
 const good_plan_keys = "{left} {right} {right}{right}{up}{up}{right}{right}{up}"
-
-// The jars and the hours of the plan's forecast, which the screen would round.
-fn Player.exact_forecast(self) -> (Size, Size) {
-  expedition = @app.expedition
-  trial = Trial.new(@app.planning_gap(), expedition.crossing, expedition.guide)
-  outlook = trial.forecast(expedition.plan)
-  (outlook.jars, outlook.min_hours)
-}
 
 test "h hires a quartermaster once, with both duties off" {
   var player = player_with(coins: 4999)
