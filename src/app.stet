@@ -1,6 +1,6 @@
 // The state of the interface, and what the player can do to it.
 import ./expedition { Expedition, Order, Refusal }
-import ./lookout { Lookout }
+import ./lookout { Lookout, Search, is_at_record_needing_depots }
 import ./plan { Offset }
 import ./report { Report, Standing }
 import ./road { Gap }
@@ -41,7 +41,7 @@ pub fn App.resume(saved: Saved, now: Moment) -> App {
   var timekeeper = Timekeeper.new(saved.played_to)
   timekeeper.read_clock(now)
   var app = App { expedition, timekeeper, lookout: Lookout.new(), untold: saved.untold }
-  app.lookout.look_ahead(expedition.search())
+  app.look_ahead()
   app
 }
 
@@ -107,12 +107,12 @@ pub fn App.tick(edit self, now: Moment) {
 
     // A record gap that needs depots is worth watching, and planning for.
     has_just_camped = @expedition.camped_at == @expedition.hour
-    if has_just_camped and @expedition.crossing.gap.width > @expedition.width_to_beat() {
+    if has_just_camped and is_at_record_needing_depots(@expedition.crossing, @expedition.log) {
       @timekeeper.drop_to_ordinary()
     }
   }
 
-  @lookout.look_ahead(@expedition.search())
+  @look_ahead()
 
   // This is counted a frame at a time, since the player can buy things between frames.
   if is_catching_up { @untold.add_gains(before, Standing.of(@expedition)) }
@@ -144,9 +144,14 @@ spec fn App.time_at_hour_zero(self) -> Int {
   @timekeeper.played_to().micros() - @expedition.hour * hour_length.micros()
 }
 
+fn App.look_ahead(edit self) {
+  @lookout.look_ahead(Search.new(@expedition.crossing, @expedition.log))
+}
+
 // The gap on which the plan is tried. Until the next record is in sight, that's the last one.
 pub fn App.planning_gap(self) -> Gap {
-  if @lookout.next_record(@expedition.search()) is some(gap) { return gap }
+  search = Search.new(@expedition.crossing, @expedition.log)
+  if @lookout.next_record(search) is some(gap) { return gap }
   @expedition.log.last()?.gap else @expedition.crossing.gap
 }
 

@@ -6,7 +6,8 @@ import json { Json }
 import ./crossing { Crossing }
 import ./dispatch { Guide }
 import ./draft { Trial }
-import ./lookout { Lookout, Search }
+import ./logbook { Record }
+import ./lookout { Lookout, Search, is_at_record_needing_depots }
 import ./plan { Offset, Plan }
 import ./prices { Purchase, first_capacity, first_herd_size }
 import ./progress { Haul }
@@ -36,15 +37,6 @@ pub type Refusal =
   | already_hired
   | not_hired
   | already_own_plan
-
-// The crossing of a gap that was wider than all of those before it.
-pub data Record {
-  gap: Gap,
-  jars_spent: Size,      // all that were drawn from the well before it
-  jars_abandoned: Size,  // the part of those that stayed in the sand
-  camels: Size,
-  hours: Size,
-}
 
 pub type Expedition {
   pub readonly crossing: Crossing,
@@ -127,25 +119,10 @@ pub fn camp_before(gap: Gap, capacity: Size, plan: Plan) -> Crossing {
   crossing
 }
 
-// The width of the widest gap that has been crossed.
-pub fn Expedition.record_width(self) -> Size { widest_in(@log) }
-
-fn widest_in(log: [Record]) -> Size { log.last()?.gap.width else 0 }
-
-// A gap that's wider than this is a record, and needs depots too.
-pub fn Expedition.width_to_beat(self) -> Size { @search().width }
-
-// The search for the next such gap.
-pub fn Expedition.search(self) -> Search { search_from(@crossing, @log) }
-
-fn search_from(crossing: Crossing, log: [Record]) -> Search {
-  Search { from: crossing.gap, width: max(widest_in(log), crossing.capacity) }
-}
-
 pub fn Expedition.is_at_record_gap(self) -> Bool {
   claim result == @log.all(record => record.gap.width < @crossing.gap.width)
 
-  @crossing.gap.width > @record_width()
+  logbook.is_new_record(@log, @crossing.gap)
 }
 
 // The lookout only saves the quartermaster from searching the same road twice.
@@ -229,8 +206,9 @@ pub fn Expedition.pass_hour(edit self, edit lookout: Lookout) {
   @hour += 1
   @crossing.pass_hour()
   if @crossing.is_finished() {
-    was_planned_for = @crossing.gap.width > search_from(@crossing, @log).width
-    if @crossing.gap.width > widest_in(@log) { @log.push(log_entry(@crossing, @hour - @camped_at)) }
+    // Ask this first. Once the gap is in the log, it no longer beats the record.
+    was_planned_for = is_at_record_needing_depots(@crossing, @log)
+    logbook.add_if_record(edit @log, @crossing, hours: @hour - @camped_at)
 
     // Each camel's salt sells for a coin a mile.
     @coins += @crossing.camels.size * @crossing.gap.width
@@ -278,21 +256,6 @@ pub fn Expedition.finish_gap(edit self) {
     )
 
     @pass_hour(edit lookout)
-  }
-}
-
-fn log_entry(crossing: Crossing, hours: Size) -> Record {
-  proved require crossing.is_finished()
-  claim result.jars_spent - result.jars_abandoned == crossing.drunk
-  claim crossing.drunk >= result.camels * result.gap.width
-
-  prove crossing.camels.sum(camel => camel.mile) == crossing.camels.size * crossing.gap.width
-  Record {
-    gap: crossing.gap,
-    jars_spent: crossing.drawn,
-    jars_abandoned: crossing.piles.sum(pile => pile.jars),
-    camels: crossing.camels.size,
-    hours,
   }
 }
 
@@ -487,7 +450,7 @@ fn redraft(
 ) {
   // He changes the plan only for one with a better forecast, in the gap that the screen then shows.
   claim plan == old plan
-    or (lookout.next_record(search_from(crossing, log)) is some(shown)
+    or (lookout.next_record(Search.new(crossing, log)) is some(shown)
       and draft.is_better(
         Trial.new(shown, crossing, guide).forecast(plan),
         Trial.new(shown, crossing, guide).forecast(old plan),
@@ -500,7 +463,7 @@ fn redraft(
 
   edit hired = quartermaster else return
   if not hired.is_drafting { return }
-  gap = lookout.find_record(search_from(crossing, log))
+  gap = lookout.find_record(Search.new(crossing, log))
   better = draft.improve(plan, Trial.new(gap, crossing, guide)) else return
   if hired.own_plan is none { hired.own_plan = plan }
   plan = better

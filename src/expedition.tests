@@ -38,7 +38,7 @@ test "left alone, it logs the known record gaps" {
 
 test "a record gap is logged when it has been crossed, with its water" {
   var expedition = expedition_at(113)
-  expect expedition.is_at_record_gap() and expedition.record_width() == 8
+  expect expedition.is_at_record_gap() and logbook.record_width(expedition.log) == 8
   expect expedition.log[4].jars_spent == 3 * 8
 
   // The guide makes 8, 4 and 2 trips to miles 2, 4 and 6, each of which is left with 2 jars over.

@@ -1,7 +1,7 @@
 // The log of record gaps: its latest lines on the main screen, and the whole of it in a dialog.
 import extra/term_ui as ui
-import ./expedition { Record }
 import ./figures { Detail, detail_for }
+import ./logbook { Record }
 
 pub const title = "Log of record gaps"
 

@@ -1,5 +1,7 @@
 // Searches the road ahead for the next record gap that needs depots, so that the player can plan
 // for it. That can be millions of miles away, so the search goes a little way at a time.
+import ./crossing { Crossing }
+import ./logbook { Record }
 import ./road { Gap }
 import ./sieve
 
@@ -7,6 +9,17 @@ const miles_per_look = 1_000_000
 
 // The search is for the first gap that's wider than `width`, counting the one that it's `from`.
 pub data Search { from: Gap, width: Size }
+
+// A gap is a record if it's wider than all in the log, and needs depots if it's wider than a load.
+pub fn Search.new(crossing: Crossing, log: [Record]) -> Search {
+  Search { from: crossing.gap, width: max(logbook.record_width(log), crossing.capacity) }
+}
+
+fn Search.matches(self, gap: Gap) -> Bool { gap.width > @width }
+
+pub fn is_at_record_needing_depots(crossing: Crossing, log: [Record]) -> Bool {
+  Search.new(crossing, log).matches(crossing.gap)
+}
 
 // No such gap lies between the expedition and `farthest`. That stays true as the game goes on,
 // since neither part of the search ever goes back.
@@ -31,7 +44,7 @@ pub fn Lookout.look_ahead(edit self, search: Search) {
 
 // Returns the gap, which may be the current one, or none if it's not in sight yet.
 pub fn Lookout.next_record(self, search: Search) -> Gap? {
-  if @farthest.width > search.width { @farthest } else { none }
+  if search.matches(@farthest) { @farthest } else { none }
 }
 
 // Finishes the search now, so the answer doesn't depend on how many looks there have been.

@@ -4,8 +4,9 @@ import ./helpers { gap_after }
 test "the lookout sees each record gap that needs depots, until it has been crossed" {
   var expedition = Expedition.new(), lookout = Lookout.new(), seen = List<Int>()
   while expedition.crossing.gap.start < 600 {
-    lookout.look_ahead(expedition.search())
-    gap = lookout.next_record(expedition.search()) else panic("it's within one look")
+    search = Search.new(expedition.crossing, expedition.log)
+    lookout.look_ahead(search)
+    gap = lookout.next_record(search) else panic("it's within one look")
     expect gap.start >= expedition.crossing.gap.start
     seen.push_unique(gap.start)
     expedition.pass_hour(edit lookout)
