@@ -209,32 +209,27 @@ pub fn Expedition.pass_hour(edit self, edit lookout: Lookout) {
     // Ask this first. Once the gap is in the log, it no longer beats the record.
     was_planned_for = is_at_record_needing_depots(@crossing, @log)
     logbook.add_if_record(edit @log, @crossing, hours: @hour - @camped_at)
+    @coins += pay_for(@crossing)
 
-    // Each camel's salt sells for a coin a mile.
-    @coins += @crossing.camels.size * @crossing.gap.width
     @crossing = camp_before(@crossing.gap.next(), @crossing.capacity, @plan)
     @camped_at = @hour
     @wells_reached += 1
 
-    var purchase = Purchase {}
-    if @quartermaster is some(hired) {
-      purchase = hired.choose_purchase(@coins, @plan.herd_size(), @crossing.capacity)
-      buy(purchase, edit @coins, edit @plan, edit @crossing)
-    }
-
-    // The search for the claims about coins is slow without these steps.
-    prove @coins == old @coins + herd.size * gap.width - purchase.cost
-    prove (old self).is_buying() or purchase.cost == 0
+    // The guide's stride allows for any saddles that are bought here.
+    has_bought = do_buying(@quartermaster, edit @coins, edit @plan, edit @crossing)
     @guide = Guide.for_capacity(@crossing.capacity)
 
     // With the same herd, saddles and gap to plan for as last time, he'd only keep the plan again.
-    if was_planned_for or purchase.cost > 0 {
+    if was_planned_for or has_bought {
       redraft(edit @quartermaster, edit @plan, @crossing, @guide, @log, edit lookout)
     }
   }
 
   dispatch.send_camels(edit @crossing, @plan, edit @guide)
 }
+
+// Each camel's salt sells for a coin a mile.
+fn pay_for(crossing: Crossing) -> Int { crossing.camels.size * crossing.gap.width }
 
 spec fn Expedition.departures_left(self) -> Int {
   Haul.of(@crossing, @plan.depots, @guide.stride).departures_left(@crossing)
@@ -342,46 +337,85 @@ pub fn Expedition.obey(edit self, order: Order, edit lookout: Lookout) {
     (old @quartermaster)?.own_plan is some(own) and @plan == own.for_herd(herd_size)
   }
 
+  coins_before = @coins
   match order {
-    :buy_camel => @buy_now(Purchase { camels: 1, cost: @affordable(@camel_price()) }, edit lookout)
-    :sell_camel => @sell_camel(edit lookout)
-    :buy_saddles =>
-      @buy_now(Purchase { saddles: 1, cost: @affordable(@saddle_price()) }, edit lookout)
-    :toggle_depot(mile) => {
-      if @plan.depots.has(mile) { @plan.remove_depot(mile) } else { @plan.place_depot(mile) }
-      @take_over_plan()
-    }
-    :assign_camel(mile) => {
-      if not @plan.assign_camel(mile) { fail Refusal.no_spare_camel }
-      @take_over_plan()
-    }
-    :release_camel(mile) => {
-      if not @plan.release_camel(mile) { fail Refusal.no_camel_on_route }
-      @take_over_plan()
-    }
-    :hire => {
-      if @quartermaster is not none { fail Refusal.already_hired }
-      @coins -= @affordable(prices.of_quartermaster)
-      @quartermaster = Quartermaster {}
-    }
-    :toggle_buying => {
-      edit hired = @quartermaster else fail Refusal.not_hired
-      hired.is_buying = not hired.is_buying
-      purchase = hired.choose_purchase(@coins, @plan.herd_size(), @crossing.capacity)
-      if purchase.cost > 0 { @buy_now(purchase, edit lookout) }
-    }
-    :toggle_drafting => {
-      edit hired = @quartermaster else fail Refusal.not_hired
-      hired.is_drafting = not hired.is_drafting
-      redraft(edit @quartermaster, edit @plan, @crossing, @guide, @log, edit lookout)
-    }
-    :restore_plan => {
-      hired = @quartermaster else fail Refusal.not_hired
-      own = hired.own_plan else fail Refusal.already_own_plan
-      @plan = own.for_herd(@plan.herd_size())
-      @take_over_plan()
-    }
+    :buy_camel => @buy_camel()
+    :sell_camel => @sell_camel()
+    :buy_saddles => @buy_saddles()
+    :toggle_depot(mile) => @toggle_depot(mile)
+    :assign_camel(mile) => @assign_camel(mile)
+    :release_camel(mile) => @release_camel(mile)
+    :hire => @hire()
+    :toggle_buying => @toggle_buying()
+    :toggle_drafting => @toggle_drafting()
+    :restore_plan => @restore_plan()
   }
+
+  // He drafts as soon as that duty is turned on, and after each purchase or sale.
+  if order is :toggle_drafting or @coins != coins_before {
+    redraft(edit @quartermaster, edit @plan, @crossing, @guide, @log, edit lookout)
+  }
+}
+
+fn Expedition.buy_camel(edit self) {
+  purchase = Purchase { camels: 1, cost: @affordable(@camel_price()) }
+  buy(purchase, edit @coins, edit @plan, edit @crossing)
+}
+
+fn Expedition.sell_camel(edit self) {
+  @coins += @sale_price()
+  index = @plan.remove_camel()
+
+  // If a camel is waiting to join the herd at the next well, it takes this one's place.
+  if @crossing.camels.size > @plan.herd_size() {
+    @guide.note_sale(index, @crossing.remove_camel(index))
+  }
+
+  if edit @quartermaster is some(hired) { hired.is_buying = false }
+}
+
+fn Expedition.buy_saddles(edit self) {
+  purchase = Purchase { saddles: 1, cost: @affordable(@saddle_price()) }
+  buy(purchase, edit @coins, edit @plan, edit @crossing)
+}
+
+fn Expedition.toggle_depot(edit self, mile: Offset) {
+  if @plan.depots.has(mile) { @plan.remove_depot(mile) } else { @plan.place_depot(mile) }
+  @take_over_plan()
+}
+
+fn Expedition.assign_camel(edit self, mile: Offset) {
+  if not @plan.assign_camel(mile) { fail Refusal.no_spare_camel }
+  @take_over_plan()
+}
+
+fn Expedition.release_camel(edit self, mile: Offset) {
+  if not @plan.release_camel(mile) { fail Refusal.no_camel_on_route }
+  @take_over_plan()
+}
+
+fn Expedition.hire(edit self) {
+  if @quartermaster is not none { fail Refusal.already_hired }
+  @coins -= @affordable(prices.of_quartermaster)
+  @quartermaster = Quartermaster {}
+}
+
+fn Expedition.toggle_buying(edit self) {
+  edit hired = @quartermaster else fail Refusal.not_hired
+  hired.is_buying = not hired.is_buying
+  _ = do_buying(@quartermaster, edit @coins, edit @plan, edit @crossing)
+}
+
+fn Expedition.toggle_drafting(edit self) {
+  edit hired = @quartermaster else fail Refusal.not_hired
+  hired.is_drafting = not hired.is_drafting
+}
+
+fn Expedition.restore_plan(edit self) {
+  hired = @quartermaster else fail Refusal.not_hired
+  own = hired.own_plan else fail Refusal.already_own_plan
+  @plan = own.for_herd(@plan.herd_size())
+  @take_over_plan()
 }
 
 fn Expedition.take_over_plan(edit self) {
@@ -395,27 +429,22 @@ fn Expedition.affordable(self, price: Size?) -> Size {
   cost
 }
 
-fn Expedition.buy_now(edit self, purchase: Purchase, edit lookout: Lookout) {
-  claim @is_drafting() or @plan.only_adds_spares_to(old @plan)
+// The functions from here on take the expedition's parts. At a well they run while no camel is out,
+// which the claims on an Expedition don't allow, so they can't be its methods.
 
-  buy(purchase, edit @coins, edit @plan, edit @crossing)
-  redraft(edit @quartermaster, edit @plan, @crossing, @guide, @log, edit lookout)
+// If buying is on, the quartermaster spends what he can. Returns whether he bought anything.
+fn do_buying(
+  quartermaster: Quartermaster?,
+  edit coins: Size,
+  edit plan: Plan,
+  edit crossing: Crossing,
+) -> Bool {
+  hired = quartermaster else return false
+  purchase = hired.choose_purchase(coins, plan.herd_size(), crossing.capacity)
+  buy(purchase, edit coins, edit plan, edit crossing)
+  purchase.cost > 0
 }
 
-fn Expedition.sell_camel(edit self, edit lookout: Lookout) {
-  @coins += @sale_price()
-  index = @plan.remove_camel()
-
-  // If a camel is waiting to join the herd at the next well, it takes this one's place.
-  if @crossing.camels.size > @plan.herd_size() {
-    @guide.note_sale(index, @crossing.remove_camel(index))
-  }
-
-  if edit @quartermaster is some(hired) { hired.is_buying = false }
-  redraft(edit @quartermaster, edit @plan, @crossing, @guide, @log, edit lookout)
-}
-
-// This and `redraft` take the expedition's parts, since at a well they run while no camel is out.
 fn buy(purchase: Purchase, edit coins: Size, edit plan: Plan, edit crossing: Crossing) {
   claim plan.only_adds_spares_to(old plan) and crossing.sold == (old crossing).sold
   claim plan.routes.size == (old plan).routes.size + purchase.camels
