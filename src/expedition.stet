@@ -271,6 +271,9 @@ pub fn Expedition.is_buying(self) -> Bool { @quartermaster?.is_buying else false
 pub fn Expedition.is_drafting(self) -> Bool { @quartermaster?.is_drafting else false }
 
 pub fn Expedition.obey(edit self, order: Order, edit lookout: Lookout) {
+  spec is_sale = order is :sell_camel
+  spec herd_size = (old @plan).routes.size
+
   // A refused order costs nothing, and no order touches the log or the jars in the sand.
   claim if fails { identical(self, old self) }
   claim @log == old @log and @crossing.piles == (old @crossing).piles
@@ -279,56 +282,55 @@ pub fn Expedition.obey(edit self, order: Order, edit lookout: Lookout) {
     and @camped_at == old @camped_at
     and @crossing.drunk == (old @crossing).drunk
 
-  // No order moves a camel, or changes its water or its trip.
-  claim if order is :sell_camel {
-    @crossing.has_same_camels_out_as(old @crossing)
-  } else {
-    (old @crossing).camels.is_prefix_of(@crossing.camels) and @crossing.sold == (old @crossing).sold
-  }
+  // No order adds to the player's wealth, so none that come back to the same herd make a profit.
+  claim @wealth() <= (old self).wealth()
 
-  // A sale takes one camel, and pays half of what one now costs. No other order takes or pays any.
-  spec herd_size = (old @plan).routes.size
-  claim if succeeds and order is :sell_camel {
-    @plan.routes.size == herd_size - 1
-      and @crossing.camels.size == min((old @crossing).camels.size, herd_size - 1)
-      and @camel_price() is some(price)
-      and @coins == old @coins + price / 2
-  } else {
-    @plan.routes.size >= herd_size and @coins <= old @coins
-  }
-
-  // It's refused only for the last camel, or if the purse couldn't hold the price.
-  claim if order is :sell_camel {
+  // A sale is refused only for the last camel, or if the purse couldn't hold the price.
+  claim if is_sale {
     succeeds
       == (herd_size > 1
         and prices.of_camel(herd_size - 1) is some(price)
         and old @coins + price / 2 <= 1 << 56)
   }
 
-  // No order adds to the player's wealth, so none that come back to the same herd make a profit.
-  claim @wealth() <= (old self).wealth()
+  // It takes one camel from the herd, and changes no trip that's under way.
+  claim if is_sale and succeeds {
+    @plan.routes.size == herd_size - 1
+      and @crossing.camels.size == min((old @crossing).camels.size, herd_size - 1)
+      and @crossing.has_same_camels_out_as(old @crossing)
+      and (@is_drafting() or @plan.is_one_sale_after(old @plan))
+  }
 
-  // A sale turns buying off, leaves drafting as it is, and doesn't make his plan the player's.
-  claim if succeeds and order is :sell_camel {
+  // It pays half of what a camel now costs.
+  claim if is_sale and succeeds {
+    @camel_price() is some(price) and @coins == old @coins + price / 2 and @coins > old @coins
+  }
+
+  // It turns buying off, leaves drafting as it is, and doesn't make his plan the player's.
+  claim if is_sale and succeeds {
     not @is_buying()
       and @is_drafting() == (old self).is_drafting()
       and ((old @quartermaster)?.own_plan is none
         or @quartermaster?.own_plan == (old @quartermaster)?.own_plan)
-      and (@is_drafting() or @plan.is_one_sale_after(old @plan))
   }
 
-  // Nothing is spent but by the player, or while buying is on. The same goes for drafting and the
-  // plan.
-  claim @coins == old @coins
-    or order is :buy_camel | :buy_saddles | :hire
-    or (order is :sell_camel and @coins > old @coins)
-    or (order is :toggle_buying and @is_buying())
+  // No other order takes a camel, moves one, or changes its water or its trip.
+  claim if not is_sale {
+    @plan.routes.size >= herd_size
+      and (old @crossing).camels.is_prefix_of(@crossing.camels)
+      and @crossing.sold == (old @crossing).sold
+  }
+
+  // Nor does any pay coins. Nothing is spent but by the player, or as buying is turned on.
+  claim if not is_sale and @coins != old @coins {
+    @coins < old @coins
+      and (order is :buy_camel | :buy_saddles | :hire or (order is :toggle_buying and @is_buying()))
+  }
+
+  // While drafting is off, the plan changes only by the player's own orders, or by gaining spares.
   spec is_own_change =
     order is :toggle_depot(_) | :assign_camel(_) | :release_camel(_) | :restore_plan
-  claim is_own_change
-    or order is :sell_camel
-    or @is_drafting()
-    or @plan.only_adds_spares_to(old @plan)
+  claim is_own_change or is_sale or @is_drafting() or @plan.only_adds_spares_to(old @plan)
 
   // He doesn't draft over a change that the player makes, and u brings back the plan that he
   // replaced.
