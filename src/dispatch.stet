@@ -11,14 +11,35 @@ pub data Guide {
   // How far apart the guide puts depots. It's fixed for the whole gap, so that buying saddles
   // doesn't move them away from the jars that are already there.
   stride: Offset,
-  leading: Size? = none,       // a position in the herd
-  leading_sold: Size? = none,  // or among the sold camels
+
+  // The one camel that he's leading is in the herd or among the sold camels. These are two fields
+  // because saves have them so, and the methods below keep that from the rest of the code.
+  leading: Size? = none,
+  leading_sold: Size? = none,
 }
 
 pub fn Guide.for_capacity(capacity: Size) -> Guide {
   require capacity >= 3
 
   Guide { stride: capacity / 3 }
+}
+
+fn Guide.is_leading(self) -> Bool { @leading is not none or @leading_sold is not none }
+
+// Whether any camel that he's leading is one of this crossing's.
+pub fn Guide.belongs_to(self, crossing: Crossing) -> Bool {
+  if @leading is some(led) and led >= crossing.camels.size { return false }
+  if @leading_sold is some(led) and led >= crossing.sold.size { return false }
+  true
+}
+
+fn Guide.lead(edit self, index: Size) { @leading = index }
+
+fn Guide.let_go_if_home(edit self, crossing: Crossing) {
+  proved require @belongs_to(crossing)
+
+  if @leading is some(led) and crossing.camels[led].is_resting() { @leading = none }
+  if @leading_sold is some(led) and crossing.sold[led].is_resting() { @leading_sold = none }
 }
 
 // Keeps the guide with his camel, now that the one at `index` has left the herd. `sold_index` is
@@ -55,14 +76,12 @@ pub spec fn has_only_departures(now: Crossing, earlier: Crossing) -> Bool {
 pub fn send_camels(edit crossing: Crossing, plan: Plan, edit guide: Guide) {
   require plan.routes.size >= crossing.camels.size
   proved require guide.stride * 2 < crossing.capacity
-  proved require if guide.leading is some(led) { led < crossing.camels.size }
-  proved require if guide.leading_sold is some(led) { led < crossing.sold.size }
+  proved require guide.belongs_to(crossing)
   proved require crossing.is_herd_together()
   proved require crossing.has_herd_left() or plan.routes.size == crossing.camels.size
   claim has_only_departures(crossing, old crossing) and guide.stride == old guide.stride
   claim crossing.is_herd_together()
-  claim if guide.leading is some(led) { led < crossing.camels.size }
-  claim if guide.leading_sold is some(led) { led < crossing.sold.size }
+  claim guide.belongs_to(crossing)
 
   // Whatever the plan, there's work for at least one camel.
   claim crossing.is_anyone_out() or (old crossing).is_finished()
@@ -72,11 +91,7 @@ pub fn send_camels(edit crossing: Crossing, plan: Plan, edit guide: Guide) {
   claim crossing == old crossing
     or haul.departures_left(crossing) < haul.departures_left(old crossing)
 
-  if guide.leading is some(led) and crossing.camels[led].is_resting() { guide.leading = none }
-  if guide.leading_sold is some(led) and crossing.sold[led].is_resting() {
-    guide.leading_sold = none
-  }
-
+  guide.let_go_if_home(crossing)
   if not crossing.camels.any(camel => camel.is_waiting()) { return }
 
   var depots = supply_line.survey(crossing, plan.depots, guide.stride)
@@ -116,14 +131,14 @@ pub fn send_camels(edit crossing: Crossing, plan: Plan, edit guide: Guide) {
     }
   }
 
-  if guide.leading is not none or guide.leading_sold is not none { return }
+  if guide.is_leading() { return }
   index = camel_for_guide(crossing, plan) else return
   for target in reverse 0..depots.size {
     invariant crossing.is_anyone_out() or nearest < target
 
     if not served.has(target) and is_worth_a_trip(crossing, depots, target) {
       send_shuttle(edit crossing, edit depots, index, target, proof_only(haul))
-      guide.leading = index
+      guide.lead(index)
       return
     }
   }

@@ -27,8 +27,7 @@ pub type Expedition {
   pub readonly quartermaster: Quartermaster? = none,
 }
   claim 1 <= @crossing.camels.size <= @plan.routes.size
-  claim if @guide.leading is some(led) { led < @crossing.camels.size }
-  claim if @guide.leading_sold is some(led) { led < @crossing.sold.size }
+  claim @guide.belongs_to(@crossing)
   claim @guide.stride * 2 < @crossing.capacity and @camped_at <= @hour
   claim every i in 1..@log.size { @log[i - 1].gap.width < @log[i].gap.width }
 
