@@ -20,6 +20,7 @@ pub type Crossing {
   pub readonly drunk: Size = 0,
 
   // Camels that were sold while they were out. They finish their trips, but have left the herd.
+  // They have their own list, here and in saves, since a place in `camels` goes with a route.
   pub readonly sold: List<Camel> = [],
 }
   claim @piles.size == @gap.width + 1
@@ -187,6 +188,13 @@ fn with_bookings(piles: [Pile], stops: [Stop]) -> List<Pile> {
   booked
 }
 
+// The two lists of camels, which walk by the same rules.
+type Group = herd | sold
+
+fn Crossing.members(self, group: Group) -> [Camel] {
+  if group is :herd { @camels } else { @sold }
+}
+
 // Every camel that's out walks one mile.
 pub fn Crossing.pass_hour(edit self) {
   claim @gap == old @gap and @capacity == old @capacity and @drawn == old @drawn
@@ -198,42 +206,40 @@ pub fn Crossing.pass_hour(edit self) {
   claim @stock() == (old self).stock()
   claim @jars_set_aside() + @drunk <= (old self).jars_set_aside() + old @drunk
 
-  for index in 0..@camels.size {
-    invariant every later in index..@camels.size { @camels[later] == (old @camels)[later] }
+  @walk_all(:herd)
+  @walk_all(:sold)
+}
 
-    if not @camels[index].is_resting() { @walk(index) }
-  }
+fn Crossing.walk_all(edit self, group: Group) {
+  spec before = (old self).members(group)
+  claim @members(group).size == before.size
+  claim every index, camel in @members(group) { camel.is_hour_after(before[index]) }
+  claim if group is :herd { @sold == old @sold } else { @camels == old @camels }
+  claim @drunk == old @drunk + before.count(camel => not camel.is_resting())
+  claim @stock() == (old self).stock()
+  claim @jars_set_aside() + @drunk <= (old self).jars_set_aside() + old @drunk
 
-  for index in 0..@sold.size {
-    invariant every later in index..@sold.size { @sold[later] == (old @sold)[later] }
+  for index in 0..@members(group).size {
+    invariant every later in index..before.size { @members(group)[later] == before[later] }
 
-    if not @sold[index].is_resting() { @walk_sold(index) }
+    if not @members(group)[index].is_resting() { @walk(group, index) }
   }
 }
 
-fn Crossing.walk(edit self, index: Size) {
-  require index < @camels.size and not @camels[index].is_resting()
+fn Crossing.walk(edit self, group: Group, index: Size) {
+  require index < @members(group).size and not @members(group)[index].is_resting()
+  spec before = (old self).members(group)
   claim @gap == old @gap and @capacity == old @capacity and @drawn == old @drawn
-  claim @camels.size == (old @camels).size
   claim @drunk == old @drunk + 1
   claim @stock() == (old self).stock() and @jars_set_aside() < (old self).jars_set_aside()
-  claim @camels[index].is_hour_after((old @camels)[index])
-  claim @camels == (old @camels).with_item_at(index, @camels[index])
+  claim @members(group).size == before.size
+  claim @members(group)[index].is_hour_after(before[index])
+  claim @members(group) == before.with_item_at(index, @members(group)[index])
+  claim if group is :herd { @sold == old @sold } else { @camels == old @camels }
 
   @drunk += 1
-  stop = @camels[index].walk() else return
-  @piles[stop.mile] = @piles[stop.mile].after(stop)
-}
-
-fn Crossing.walk_sold(edit self, index: Size) {
-  require index < @sold.size and not @sold[index].is_resting()
-  claim @drunk == old @drunk + 1
-  claim @stock() == (old self).stock() and @jars_set_aside() < (old self).jars_set_aside()
-  claim @sold[index].is_hour_after((old @sold)[index])
-  claim @sold == (old @sold).with_item_at(index, @sold[index])
-
-  @drunk += 1
-  stop = @sold[index].walk() else return
+  edit camel = if group is :herd { @camels[index] } else { @sold[index] }
+  stop = camel.walk() else return
   @piles[stop.mile] = @piles[stop.mile].after(stop)
 }
 
