@@ -15,6 +15,7 @@ pub type Dialog = help | log(selected: Size)
 pub type App {
   pub readonly expedition: Expedition,
   pub timekeeper: Timekeeper,
+  pub is_paused: Bool = false,
   lookout: Lookout,
   untold: Report = Report {},  // what has happened in absences, and hasn't reached the terminal
   pub told: Report? = none,    // the last report, for the few seconds that it stays on the screen
@@ -53,7 +54,10 @@ pub fn App.to_saved(self) -> Saved {
 }
 
 // A pause or the help stops the clock, and holds any hours that are left to catch up.
-fn App.is_held(self) -> Bool { @timekeeper.is_paused or @dialog is some(:help) }
+fn App.is_held(self) -> Bool { @is_paused or @dialog is some(:help) }
+
+// An ordinary frame plays all of its own hours, so any that are due between frames were missed.
+pub fn App.is_catching_up(self) -> Bool { @timekeeper.hours_due() > 0 }
 
 fn App.read_clock(edit self, now: Moment) {
   if @is_held() { @timekeeper.skip_to(now) } else { @timekeeper.read_clock(now) }
@@ -65,16 +69,18 @@ pub fn App.wake(edit self, now: Moment) {
 }
 
 pub fn App.tick(edit self, now: Moment) {
+  spec is_held = old @is_paused or old @dialog is some(:help)
+
   // An hour is played for each hour's worth of time that's marked as played, so none is lost or
   // played twice. It stops short of the present only when a frame's limit has been reached.
-  spec is_running = (old @timekeeper).runs_in_real_time_to(now) and old @dialog is not some(:help)
+  spec is_running = not is_held and (old @timekeeper).runs_in_real_time_to(now)
   claim if is_running { @time_at_hour_zero() == (old self).time_at_hour_zero() }
   claim if is_running and @expedition.hour != (old @expedition).hour + hours_per_frame {
     0s <= now - @timekeeper.played_to() < hour_length
   }
 
   // In a pause or the help, no hour is played, added or lost.
-  claim if (old @timekeeper).is_paused or old @dialog is some(:help) {
+  claim if is_held {
     @expedition == old @expedition and @timekeeper.hours_due() == (old @timekeeper).hours_due()
   }
 
@@ -91,8 +97,8 @@ pub fn App.tick(edit self, now: Moment) {
     @untold == earlier
   }
 
-  @wake(now)
-  is_catching_up = @timekeeper.hours_due() > 0
+  // Ask this before the clock is read, after which an ordinary frame may have hours due too.
+  plays_absence = @is_catching_up() or @timekeeper.was_away_until(now)
   before = Standing.of(@expedition)
   @read_clock(now)
   for _ in 0..hours_per_frame {
@@ -102,7 +108,7 @@ pub fn App.tick(edit self, now: Moment) {
         and @time_at_hour_zero() == (old self).time_at_hour_zero()
     }
 
-    if @is_held() or @timekeeper.take_hours(1) == 0 { break }
+    if @is_held() or not @timekeeper.take_hour() { break }
     @expedition.pass_hour(edit @lookout)
 
     // A record gap that needs depots is worth watching, and planning for.
@@ -115,16 +121,12 @@ pub fn App.tick(edit self, now: Moment) {
   @look_ahead()
 
   // This is counted a frame at a time, since the player can buy things between frames.
-  if is_catching_up { @untold.add_gains(before, Standing.of(@expedition)) }
+  if plays_absence { @untold.add_gains(before, Standing.of(@expedition)) }
 }
 
 // A report is due once the game has caught up and is at the main screen, if a well was reached.
 pub fn App.due_report(self) -> Report? {
-  if @timekeeper.hours_due() == 0 and @dialog is none and @untold.miles > 0 {
-    @untold
-  } else {
-    none
-  }
+  if not @is_catching_up() and @dialog is none and @untold.miles > 0 { @untold } else { none }
 }
 
 // Call this when the terminal has been sent a frame of the game as it is now.

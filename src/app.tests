@@ -35,7 +35,7 @@ fn Twins.play_frame(edit self, length: Duration) {
 }
 
 fn Twins.catch_up_and_compare(edit self) {
-  while @reopened.timekeeper.hours_due() > 0 { @play_frame(50ms) }
+  while @reopened.is_catching_up() { @play_frame(50ms) }
   @reopened.mark_shown()
   expect @reopened.to_saved() == @open.to_saved()
   expect @open.expedition.hour == (@now - start) / 250ms
@@ -94,7 +94,7 @@ test "closing it again in the middle of catching up loses nothing" {
 test "a pause, a fast pace or the help doesn't change what the time away is worth" {
   var app = App.begin(start)
   app.dialog = each(none, some(Dialog.help))
-  app.timekeeper.is_paused = each(false, true)
+  app.is_paused = each(false, true)
   app.timekeeper.pace = each(:ordinary, :flat_out)
   app.tick(start + 1s)
 

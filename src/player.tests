@@ -102,7 +102,7 @@ pub fn Player.come_back_after(edit self, absence: Duration) {
 }
 
 pub fn Player.catch_up(edit self) -> Text {
-  while @app.timekeeper.hours_due() > 0 {
+  while @app.is_catching_up() {
     @session.advance(view.frame_time)
     _ = @frame()
   }

@@ -15,7 +15,6 @@ pub table Pace | factor: Int {
 
 pub type Timekeeper {
   pub pace: Pace = :ordinary,
-  pub is_paused: Bool = false,
   last_reading: Moment,
   unplayed: Duration = 0s,  // at the ordinary pace
 
@@ -29,7 +28,7 @@ pub fn Timekeeper.new(start: Moment) -> Timekeeper { Timekeeper { last_reading: 
 // Whether reading the clock at `now` counts the time since the last reading just as it passed.
 // Dates before 1970 are left out, since arithmetic on the very earliest ones is clamped.
 pub spec fn Timekeeper.runs_in_real_time_to(self, now: Moment) -> Bool {
-  not @is_paused and @pace == :ordinary and Moment.epoch() <= @played_to() and @last_reading <= now
+  @pace == :ordinary and Moment.epoch() <= @played_to() and @last_reading <= now
 }
 
 pub fn Timekeeper.speed_up(edit self) { @pace = Pace.all.get(Int(@pace) + 1) else @pace }
@@ -48,11 +47,12 @@ pub fn Timekeeper.was_away_until(self, now: Moment) -> Bool { now - @last_readin
 pub fn Timekeeper.read_clock(edit self, now: Moment) {
   passed = now - @last_reading
   @skip_to(now)
-  if @is_paused or passed < 0s { return }
+  if passed < 0s { return }
   if passed <= longest_frame { @gained = passed * (@pace.factor - 1) }
   @unplayed += passed + @gained
 }
 
+// Lets the time since the last reading go by uncounted.
 pub fn Timekeeper.skip_to(edit self, now: Moment) {
   @last_reading = now
   @gained = 0s
@@ -65,11 +65,11 @@ pub fn Timekeeper.forget_hours_due(edit self) { @unplayed = 0s }
 
 pub fn Timekeeper.hours_due(self) -> Int { @unplayed.ms() / hour_length.ms() }
 
-// Returns how many hours to play now, and keeps any beyond `limit` for later.
-pub fn Timekeeper.take_hours(edit self, limit: Size) -> Int {
-  hours = min(@hours_due(), limit)
-  @unplayed -= hour_length * hours
-  hours
+// Marks an hour as played. Returns false if none is due.
+pub fn Timekeeper.take_hour(edit self) -> Bool {
+  if @unplayed < hour_length { return false }
+  @unplayed -= hour_length
+  true
 }
 
 // How much of the next hour has passed, from 0 to 1.

@@ -9,7 +9,6 @@ import ./plan_panel
 import ./prices
 import ./scene
 import ./supply_line
-import ./timekeeper { Timekeeper }
 
 pub const frame_time = 50ms
 const notice_time = 5s
@@ -59,7 +58,7 @@ pub fn show(edit app: App, now: Moment) {
 
   var lines = message_lines(app)
   last_line = lines.pop()
-  header(app.expedition, app.timekeeper)
+  header(app)
   ui.column(height: :percent(34), () => {
     ui.canvas((edit frame) => {
       scene.draw(edit frame, app.expedition, app.timekeeper.hour_progress())
@@ -75,7 +74,7 @@ pub fn show(edit app: App, now: Moment) {
   shop(app.expedition)
 
   // Esc is always listened for, since `wake` may find hours to give up only as it arrives.
-  if ui.is_pressed(:escape) and app.timekeeper.hours_due() > 0 { app.timekeeper.forget_hours_due() }
+  if ui.is_pressed(:escape) and app.is_catching_up() { app.timekeeper.forget_hours_due() }
   if ui.is_pressed(:char('c')) { app.give(:buy_camel) }
   if ui.is_pressed(:char('x')) { app.give(:sell_camel) }
   if ui.is_pressed(:char('s')) { app.give(:buy_saddles) }
@@ -85,7 +84,7 @@ pub fn show(edit app: App, now: Moment) {
   if ui.is_pressed(:char('u')) { app.give(:restore_plan) }
   if ui.is_pressed(:char('+')) or ui.is_pressed(:char('=')) { app.timekeeper.speed_up() }
   if ui.is_pressed(:char('-')) { app.timekeeper.slow_down() }
-  if ui.is_pressed(:char('p')) { app.timekeeper.is_paused = not app.timekeeper.is_paused }
+  if ui.is_pressed(:char('p')) { app.is_paused = not app.is_paused }
   if ui.is_pressed(:char('l')) { app.dialog = :log(0) }
   if ui.is_pressed(:char('?')) { app.dialog = :help }
   if ui.is_pressed(:char('q')) { ui.quit() }
@@ -101,9 +100,10 @@ pub fn show(edit app: App, now: Moment) {
   }
 }
 
-fn header(expedition: Expedition, timekeeper: Timekeeper) {
+fn header(app: App) {
+  expedition = app.expedition
   day = expedition.hour / 24 + 1
-  pace = if timekeeper.is_paused { "paused" } else { "pace ×{timekeeper.pace.factor}" }
+  pace = if app.is_paused { "paused" } else { "pace ×{app.timekeeper.pace.factor}" }
   ui.row(padding: (1, 0), () => {
     ui.label("Wells at the Primes", style: highlight)
     ui.spacer()
@@ -114,8 +114,8 @@ fn header(expedition: Expedition, timekeeper: Timekeeper) {
 fn message_lines(app: App) -> List<Text> {
   var lines = (app.due_report() else app.told)?.lines() else []
   if not app.notice.is_empty() { lines.push(app.notice) }
-  hours = app.timekeeper.hours_due()
-  if hours > 0 {
+  if app.is_catching_up() {
+    hours = app.timekeeper.hours_due()
     lines.push("Catching up: {hours.with_commas()} hours to go. Esc gives them up.")
   }
 
