@@ -9,7 +9,7 @@ import settings
 import terminal
 import extra/term_ui as ui
 import ./app { App }
-import ./output { Backlog }
+import ./output { Backlog, Delivery }
 import ./saved
 import ./suspend { Latest }
 import ./view
@@ -58,6 +58,11 @@ fn autosave(folder: io.Folder, edit app: App) {
   if Latest.take_failure() is some(e) { app.notice = "Not saved: {e}" }
 }
 
+// A frame is sent after the view has run, so this is called before the next run and after the last.
+fn note_delivery(edit app: App) {
+  if Delivery.take_sent() { app.mark_shown() }
+}
+
 // Returns when the player quits or a signal comes, even if the terminal is frozen.
 fn run_screen(screen: terminal.Screen, folder: io.Folder, edit app: App) -> ui.Ending {
   // Keys that are pressed during a slow frame are read together, so Esc and a key look like Alt.
@@ -65,7 +70,7 @@ fn run_screen(screen: terminal.Screen, folder: io.Folder, edit app: App) -> ui.E
   snapshot = suspend.Snapshot { saved: app.to_saved() }
   with Latest = take snapshot, ScreenIo = screen.io(), ScreenIo = suspend.SaveFirst { folder } {
     ui.run(edit app, options, (edit draft, edit provider) => {
-      if Backlog.take_sent() { draft.mark_shown() }
+      note_delivery(edit draft)
       with ui.View = edit provider {
         view.show(edit draft, Clock.now())
         autosave(folder, edit draft)
@@ -96,7 +101,7 @@ fn play(path: Path) -> ui.Ending {
   now = Clock.now()
   var app = if previous is some(found) { App.resume(found, now) } else { App.begin(now) }
   var save_failure: io.Error? = none
-  (ending, received) = with Backlog = output.Unsent.new() {
+  (ending, received) = with Backlog = output.Unsent.new(), Delivery = output.FrameTracker.new() {
     // allow(unused-provider): the backlog is sent to the real terminal.
     with Stdout = output.HeldOutput {} {
       terminal.full_screen(time_to_stop, screen => {
@@ -104,7 +109,7 @@ fn play(path: Path) -> ui.Ending {
         deadline = Clock.monotonic() + time_to_thaw
 
         // After a signal, the view doesn't run again to learn of the last frame.
-        if Backlog.take_sent() { app.mark_shown() }
+        note_delivery(edit app)
 
         // Save before the screen closes. That may never finish, and signals aren't caught after it.
         as_cleanup(() => app.to_saved().save(folder)) catch e { save_failure = e }

@@ -5,23 +5,9 @@
 // frame.
 import tasks
 
-pub shared port Backlog = Unsent {
-  hold,
-  release,
-  write,
-  flush,
-  take_all,
-  put_back,
-  is_empty,
-  start_frame,
-  finish_frame,
-  take_sent,
-}
+pub shared port Backlog = Unsent { hold, release, write, flush, take_all, put_back, is_empty }
 
-// What has become of the frame that shows the game as it is now.
-type Delivery = not_drawn | sending | sent
-
-pub type Unsent { bytes: List<u8> = [], is_held: Bool = true, frame: Delivery = :not_drawn }
+pub type Unsent { bytes: List<u8> = [], is_held: Bool = true }
 
 pub fn Unsent.new() -> Unsent { Unsent {} }
 
@@ -44,15 +30,25 @@ fn Unsent.flush(self) -> Stdout.flush {
 fn Unsent.take_all(edit self) -> List<u8> { replace(edit @bytes, []) }
 fn Unsent.put_back(edit self, data: [u8]) { @bytes = concat([data, @bytes]) }
 fn Unsent.is_empty(self) -> Bool { @bytes.is_empty() }
-fn Unsent.start_frame(edit self) { @frame = :sending }
 
-fn Unsent.finish_frame(edit self) {
+pub shared port Delivery = FrameTracker { start, finish, take_sent }
+
+// Follows what becomes of the frame that shows the game as it is now.
+pub type FrameTracker { frame: FrameState = :not_drawn }
+
+type FrameState = not_drawn | sending | sent
+
+pub fn FrameTracker.new() -> FrameTracker { FrameTracker {} }
+
+fn FrameTracker.start(edit self) { @frame = :sending }
+
+fn FrameTracker.finish(edit self) {
   if @frame is :sending { @frame = :sent }
 }
 
 // Whether the terminal has taken a frame of the game as it is now. Ask before each change to the
 // game, which goes on while the terminal is frozen, so that a frame that's stuck won't count later.
-fn Unsent.take_sent(edit self) -> Bool { replace(edit @frame, :not_drawn) is :sent }
+fn FrameTracker.take_sent(edit self) -> Bool { replace(edit @frame, :not_drawn) is :sent }
 
 pub data HeldOutput {}
 
@@ -63,10 +59,10 @@ pub HeldOutput is Stdout {
   // This waits for the terminal only until the task is canceled or out of time, and other tasks run
   // meanwhile. Whatever is left then stays in the backlog.
   fn write_unbuffered(self, data: [u8], _more_ms: Int) -> Stdout.write_unbuffered {
-    Backlog.start_frame()
+    Delivery.start()
     bytes = concat([Backlog.take_all(), data])
     match Stdout.write_unbuffered(bytes, more_ms: 0) {
-      :done => Backlog.finish_frame()
+      :done => Delivery.finish()
       :failed(reason) => return :failed(reason)
       :torn(sent) => Backlog.put_back(bytes[sent..])
       :timed_out | :canceled | :malformed => Backlog.put_back(bytes)
