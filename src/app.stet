@@ -2,7 +2,7 @@
 import ./expedition { Expedition, Order, Refusal }
 import ./lookout { Lookout, Search, is_at_record_needing_depots }
 import ./plan { Offset }
-import ./report { Report, Standing }
+import ./report { OnScreen, Report, Reporter, Standing }
 import ./road { Gap }
 import ./saved { Saved }
 import ./timekeeper { Timekeeper, hour_length }
@@ -17,14 +17,13 @@ pub type App {
   pub timekeeper: Timekeeper,
   pub is_paused: Bool = false,
   lookout: Lookout,
-  untold: Report = Report {},  // what has happened in absences, and hasn't reached the terminal
-  pub told: Report? = none,    // the last report, for the few seconds that it stays on the screen
+  reporter: Reporter,
   pub readonly cursor: Offset = 2,
   pub dialog: Dialog? = none,
   pub notice: Text = "",  // shown for a few seconds
 }
   claim every method except [tick] { @expedition.hour == (old @expedition).hour }
-  claim every method except [tick, mark_shown] { @untold == old @untold }
+  claim every method except [tick, mark_shown] { @reporter.untold == old @reporter.untold }
 
 pub fn App.begin(now: Moment) -> App {
   var app = App.resume(Saved { played_to: now, expedition: Expedition.new() }, now)
@@ -34,23 +33,24 @@ pub fn App.begin(now: Moment) -> App {
 
 pub fn App.resume(saved: Saved, now: Moment) -> App {
   // All of the time since the save is still to be played, unless the clock has been set back.
-  claim result.expedition == saved.expedition and result.untold == saved.untold
+  claim result.expedition == saved.expedition and result.reporter.untold == saved.untold
   claim result.timekeeper.played_to() == min(saved.played_to, now)
   claim result.timekeeper.hours_due() == max(now - saved.played_to, 0s) / hour_length
 
   expedition = saved.expedition
   var timekeeper = Timekeeper.new(saved.played_to)
   timekeeper.read_clock(now)
-  var app = App { expedition, timekeeper, lookout: Lookout.new(), untold: saved.untold }
+  reporter = Reporter.new(saved.untold)
+  var app = App { expedition, timekeeper, lookout: Lookout.new(), reporter }
   app.look_ahead()
   app
 }
 
 pub fn App.to_saved(self) -> Saved {
   claim result.expedition == @expedition and result.played_to == @timekeeper.played_to()
-  claim result.untold == @untold
+  claim result.untold == @reporter.untold
 
-  Saved { played_to: @timekeeper.played_to(), expedition: @expedition, untold: @untold }
+  Saved { played_to: @timekeeper.played_to(), expedition: @expedition, untold: @reporter.untold }
 }
 
 // A pause or the help stops the clock, and holds any hours that are left to catch up.
@@ -86,15 +86,17 @@ pub fn App.tick(edit self, now: Moment) {
 
   // All that happens while it catches up is added to the report, and nothing else is.
   spec was = old @expedition
-  spec earlier = old @untold
+  spec earlier = old @reporter.untold
   claim if (old @timekeeper).hours_due() > 0 or (old @timekeeper).was_away_until(now) {
-    @untold.miles == earlier.miles + @expedition.crossing.gap.start - was.crossing.gap.start
-      and @untold.records == earlier.records + @expedition.log.size - was.log.size
-      and @untold.camels == earlier.camels + @expedition.plan.routes.size - was.plan.routes.size
-      and @untold.saddles
+    @reporter.untold.miles
+        == earlier.miles + @expedition.crossing.gap.start - was.crossing.gap.start
+      and @reporter.untold.records == earlier.records + @expedition.log.size - was.log.size
+      and @reporter.untold.camels
+        == earlier.camels + @expedition.plan.routes.size - was.plan.routes.size
+      and @reporter.untold.saddles
         == earlier.saddles + (@expedition.crossing.capacity - was.crossing.capacity) / 2
   } else {
-    @untold == earlier
+    @reporter.untold == earlier
   }
 
   // Ask this before the clock is read, after which an ordinary frame may have hours due too.
@@ -121,25 +123,27 @@ pub fn App.tick(edit self, now: Moment) {
   @look_ahead()
 
   // This is counted a frame at a time, since the player can buy things between frames.
-  if plays_absence { @untold.add_gains(before, Standing.of(@expedition)) }
+  if plays_absence { @reporter.gather(before, Standing.of(@expedition)) }
 }
 
-// A report is due once the game has caught up and is at the main screen, if a well was reached.
-pub fn App.due_report(self) -> Report? {
-  if not @is_catching_up() and @dialog is none and @untold.miles > 0 { @untold } else { none }
+// A new report waits until the game has caught up and is at the main screen.
+pub fn App.report(self) -> OnScreen {
+  @reporter.on_screen(is_player_ready: not @is_catching_up() and @dialog is none)
 }
 
 // Call this when the terminal has been sent a frame of the game as it is now.
 pub fn App.mark_shown(edit self) {
   // A report is told whole, and only on the main screen of a game that has caught up.
-  claim if @dialog is none and @timekeeper.hours_due() == 0 and (old @untold).miles > 0 {
-    @told == old @untold and @untold == Report {}
+  claim if @dialog is none and @timekeeper.hours_due() == 0 and (old @reporter.untold).miles > 0 {
+    @reporter.told == old @reporter.untold and @reporter.untold == Report {}
   } else {
-    @told == old @told and @untold == old @untold
+    @reporter.told == old @reporter.told and @reporter.untold == old @reporter.untold
   }
 
-  if @due_report() is not none { @told = replace(edit @untold, Report {}) }
+  if @report() is :due(_) { @reporter.mark_told() }
 }
+
+pub fn App.dismiss_report(edit self) { @reporter.dismiss() }
 
 // When the expedition would have begun if it had always run at the ordinary pace, in microseconds.
 spec fn App.time_at_hour_zero(self) -> Int {

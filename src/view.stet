@@ -52,9 +52,7 @@ pub fn show(edit app: App, now: Moment) {
   if not app.notice.is_empty() and ui.after(app.notice, notice_time) { app.notice.clear() }
 
   // A new report is due for at least one frame, which starts this timer again.
-  if app.told is not none and app.due_report() is none and ui.after("report", notice_time) {
-    app.told = none
-  }
+  if app.report() is :told(_) and ui.after("report", notice_time) { app.dismiss_report() }
 
   var lines = message_lines(app)
   last_line = lines.pop()
@@ -112,7 +110,8 @@ fn header(app: App) {
 }
 
 fn message_lines(app: App) -> List<Text> {
-  var lines = (app.due_report() else app.told)?.lines() else []
+  var lines = List<Text>()
+  if app.report() is :due(report) | :told(report) { lines = report.lines() }
   if not app.notice.is_empty() { lines.push(app.notice) }
   if app.is_catching_up() {
     hours = app.timekeeper.hours_due()
