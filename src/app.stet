@@ -1,6 +1,7 @@
 // The state of the interface, and what the player can do to it.
-import ./expedition { Expedition, Order, Refusal }
+import ./expedition { Expedition, Order }
 import ./lookout { Lookout, Search, is_at_record_needing_depots }
+import ./notices
 import ./plan { Offset }
 import ./report { OnScreen, Report, Reporter, Standing }
 import ./road { Gap }
@@ -171,41 +172,11 @@ pub fn App.move_cursor(edit self, miles: Int) { @cursor = (@cursor + miles).clam
 pub fn App.move_cursor_to(edit self, mile: Offset) { @cursor = mile }
 
 pub fn App.give(edit self, order: Order) {
-  plan_before = @expedition.plan
-  coins_before = @expedition.coins
-  was_buying = @expedition.is_buying()
-  was_drafting = @expedition.is_drafting()
-  @notice.clear()
+  before = @expedition
   @expedition.obey(order, edit @lookout) catch refusal {
-    @notice = explain(refusal)
+    @notice = notices.for_refusal(refusal)
     return
   }
 
-  if order is :sell_camel {
-    // The herd's size tells apart two sales at the same price.
-    price = (@expedition.coins - coins_before).with_commas()
-    @notice = "Sold a camel for {price} coins. The herd is {@expedition.plan.herd_size()}."
-    if was_buying { @notice.add(" Buying is off.") }
-  } else if order is :restore_plan {
-    @notice = "Your plan is back, and drafting is off."
-  } else if was_drafting and not @expedition.is_drafting() {
-    @notice = "Drafting is off, so the plan is in your hands."
-  } else if order is :toggle_drafting {
-    @notice = if @expedition.plan == plan_before {
-      "The quartermaster kept the plan, as he has none better."
-    } else {
-      "The quartermaster changed the plan. Press u to bring yours back."
-    }
-  }
-}
-
-table explain(refusal: Refusal) -> Str {
-  :too_few_coins     => "You can't afford that yet. Each camel earns a coin for each mile gained."
-  :too_many_coins    => "Your purse couldn't hold what a camel would fetch."
-  :last_camel        => "You can't sell your last camel. The expedition has to go on."
-  :no_spare_camel    => "No camel is spare. Buy one, or take one off another route."
-  :no_camel_on_route => "No camel shuttles to this mile."
-  :already_hired     => "You have a quartermaster already."
-  :not_hired         => "You have no quartermaster. Press h to hire one."
-  :already_own_plan  => "The plan is yours already."
+  @notice = notices.for_order(order, before, after: @expedition)
 }
