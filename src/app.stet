@@ -1,4 +1,5 @@
 // The state of the interface, and what the player can do to it.
+import ./draft { Trial }
 import ./expedition { Expedition, Order }
 import ./lookout { Lookout, Search, is_at_record_needing_depots }
 import ./notices
@@ -162,14 +163,20 @@ pub fn App.planning_gap(self) -> Gap {
   @expedition.log.last()?.gap else @expedition.crossing.gap
 }
 
-// The cursor can reach every dry mile of that gap, and every depot.
+pub fn App.trial(self) -> Trial {
+  Trial.new(@planning_gap(), @expedition.crossing, @expedition.guide)
+}
+
+// The cursor can reach every dry mile of the planning gap, and every depot.
 pub fn App.last_mile(self) -> Offset {
   max(max(@planning_gap().width - 1, @cursor), @expedition.plan.depots.last() else 1)
 }
 
 pub fn App.move_cursor(edit self, miles: Int) { @cursor = (@cursor + miles).clamp(1, @last_mile()) }
 
-pub fn App.move_cursor_to(edit self, mile: Offset) { @cursor = mile }
+pub fn App.move_cursor_to_slowest(edit self) {
+  if @trial().forecast(@expedition.plan).slowest_mile() is some(mile) { @cursor = mile }
+}
 
 pub fn App.give(edit self, order: Order) {
   before = @expedition

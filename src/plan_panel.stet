@@ -3,7 +3,6 @@
 import extra/term_ui as ui
 import extra/tui { Frame, Style }
 import ./app { App }
-import ./draft { Trial }
 import ./expedition { Expedition }
 import ./figures { short }
 import ./forecast { Forecast, Workload }
@@ -14,10 +13,10 @@ const row_titles = ["mile", "camels", "trips", "hours"]
 const title_width = 6
 const muted = Style { dim: true }
 
-pub fn show(edit app: App) {
+pub fn show(app: App) {
   expedition = app.expedition
-  gap = app.planning_gap()
-  trial = Trial.new(gap, expedition.crossing, expedition.guide)
+  trial = app.trial()
+  gap = trial.gap
   planned = trial.forecast(expedition.plan)
   unplanned = trial.forecast(expedition.plan.without_depots())
 
@@ -37,13 +36,6 @@ pub fn show(edit app: App) {
     // This goes on the bottom border, since the shop's line has no room for it late in a game.
     ui.overlay(:below, () => sale_offer(expedition))
   })
-
-  if ui.is_pressed(:left) { app.move_cursor(-1) }
-  if ui.is_pressed(:right) { app.move_cursor(1) }
-  if ui.is_pressed(:tab) and planned.slowest_mile() is some(mile) { app.move_cursor_to(mile) }
-  if ui.is_pressed(:char(' ')) { app.give(:toggle_depot(app.cursor)) }
-  if ui.is_pressed(:up) { app.give(:assign_camel(app.cursor)) }
-  if ui.is_pressed(:down) { app.give(:release_camel(app.cursor)) }
 }
 
 fn sale_offer(expedition: Expedition) {

@@ -4,7 +4,6 @@ import json
 import extra/term_ui as ui
 import extra/tui { Frame }
 import ./app { App }
-import ./draft { Trial }
 import ./expedition { Expedition, expedition_at }
 import ./helpers { gap_after, record_wells, start }
 import ./saved { Saved }
@@ -117,9 +116,7 @@ pub fn Player.expect_refusal(edit self, key: Str, reason: Str) {
 
 // The jars and the hours of the plan's forecast, which the screen would round.
 pub fn Player.exact_forecast(self) -> (Size, Size) {
-  expedition = @app.expedition
-  trial = Trial.new(@app.planning_gap(), expedition.crossing, expedition.guide)
-  outlook = trial.forecast(expedition.plan)
+  outlook = @app.trial().forecast(@app.expedition.plan)
   (outlook.jars, outlook.min_hours)
 }
 

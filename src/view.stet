@@ -1,9 +1,10 @@
-// What the screen shows, and what each key does.
+// What the screen shows, and the timers that keep it moving.
 import extra/term_ui as ui
 import extra/tui { Run, Style }
 import ./app { App }
 import ./expedition { Expedition }
 import ./figures { Detail, detail_for }
+import ./keys
 import ./log_view
 import ./plan_panel
 import ./prices
@@ -40,6 +41,18 @@ const instructions = """
 
 // This runs again after every key or timer, so change the state only inside a handler.
 pub fn show(edit app: App, now: Moment) {
+  run_clock(edit app, now)
+  expire_messages(edit app)
+  main_screen(app)
+  keys.on_main_screen(edit app)
+  match app.dialog {
+    some(:help) => help_dialog(edit app)
+    some(:log(selected)) => log_dialog(edit app, selected)
+    none => {}
+  }
+}
+
+fn run_clock(edit app: App, now: Moment) {
   if ui.every("frame", frame_time) { app.tick(now) }
 
   // After Ctrl-Z, a key may be read before the next frame.
@@ -47,13 +60,17 @@ pub fn show(edit app: App, now: Moment) {
     app.wake(now)
     false
   })
+}
 
+fn expire_messages(edit app: App) {
   // The timer is named after the notice, so a new notice gets its full time.
   if not app.notice.is_empty() and ui.after(app.notice, notice_time) { app.notice.clear() }
 
   // A new report is due for at least one frame, which starts this timer again.
   if app.report() is :told(_) and ui.after("report", notice_time) { app.dismiss_report() }
+}
 
+fn main_screen(app: App) {
   var lines = message_lines(app)
   last_line = lines.pop()
   header(app)
@@ -67,35 +84,13 @@ pub fn show(edit app: App, now: Moment) {
   })
 
   if last_line is some(line) { message_line(line) } else { activity_line(app.expedition) }
-  plan_panel.show(edit app)
+  plan_panel.show(app)
   log_view.show_latest(app.expedition.log, footer: () => quartermaster_line(app.expedition))
   shop(app.expedition)
-
-  // Esc is always listened for, since `wake` may find hours to give up only as it arrives.
-  if ui.is_pressed(:escape) and app.is_catching_up() { app.timekeeper.forget_hours_due() }
-  if ui.is_pressed(:char('c')) { app.give(:buy_camel) }
-  if ui.is_pressed(:char('x')) { app.give(:sell_camel) }
-  if ui.is_pressed(:char('s')) { app.give(:buy_saddles) }
-  if ui.is_pressed(:char('h')) { app.give(:hire) }
-  if ui.is_pressed(:char('b')) { app.give(:toggle_buying) }
-  if ui.is_pressed(:char('d')) { app.give(:toggle_drafting) }
-  if ui.is_pressed(:char('u')) { app.give(:restore_plan) }
-  if ui.is_pressed(:char('+')) or ui.is_pressed(:char('=')) { app.timekeeper.speed_up() }
-  if ui.is_pressed(:char('-')) { app.timekeeper.slow_down() }
-  if ui.is_pressed(:char('p')) { app.is_paused = not app.is_paused }
-  if ui.is_pressed(:char('l')) { app.dialog = :log(0) }
-  if ui.is_pressed(:char('?')) { app.dialog = :help }
-  if ui.is_pressed(:char('q')) { ui.quit() }
   ui.label(
     " ←→ mile  space depot  ↑↓ camels  + - pace  p pause  l log  ? help  q quit",
     style: Style { dim: true },
   )
-
-  match app.dialog {
-    some(:help) => help_dialog(edit app)
-    some(:log(selected)) => log_dialog(edit app, selected)
-    none => {}
-  }
 }
 
 fn header(app: App) {
@@ -195,19 +190,15 @@ fn duty(key: Char, name: Str, is_on: Bool) -> Run {
 fn help_dialog(edit app: App) {
   ui.dialog("help", "Wells at the Primes", width: :fixed(80), () => {
     ui.scroll("instructions", height: :fit, () => ui.text(instructions))
-    dialog_keys(edit app)
+    keys.in_dialog(edit app)
+    ui.key_help()
   })
 }
 
 fn log_dialog(edit app: App, selected: Size) {
   ui.dialog("log", log_view.title, width: :percent(100), height: :percent(100), () => {
     app.dialog = :log(log_view.show_all(app.expedition.log, selected))
-    dialog_keys(edit app)
+    keys.in_dialog(edit app)
+    ui.key_help()
   })
-}
-
-fn dialog_keys(edit app: App) {
-  if ui.is_pressed(:enter, help: "carry on") or ui.is_pressed(:escape) { app.dialog = none }
-  if ui.is_pressed(:char('q'), help: "quit") { ui.quit() }
-  ui.key_help()
 }
