@@ -245,6 +245,11 @@ fn do_buying(
   edit plan: Plan,
   edit crossing: Crossing,
 ) -> Bool {
+  // He spends only while buying is on, and never adds to the player's wealth.
+  claim (quartermaster?.is_buying else false) or (coins == old coins and plan == old plan)
+  claim coins + prices.herd_value(plan.routes.size)
+    <= old coins + prices.herd_value((old plan).routes.size)
+
   hired = quartermaster else return false
   purchase = hired.choose_purchase(coins, plan.herd_size(), crossing.capacity)
   buy(purchase, edit coins, edit plan, edit crossing)
