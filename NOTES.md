@@ -30,7 +30,7 @@ These are the ones that neither SPEC.md nor README.md gives.
 
 ### Buying and selling
 - Coins are paid on reaching a well. A camel costs 80 with a herd of up to 3, and half as much again for each camel beyond that. Saddles add 2 jars and cost from 400, doubling.
-- A new camel is spare. If the herd is on the march, it joins at the next well, unless it takes the place of one that's sold after it was bought. So c and then x leaves the next well's pay as it was, and x and then c lowers it.
+- A new camel is spare. If the herd is on the march, it joins at the next well, unless it takes the place of one that's sold after it was bought. So on the march, c and then x leaves the next well's pay as it was, and x and then c lowers it.
 - Of several camels that a sale could take, the newest goes.
 - A sold camel is in the picture until its trip ends. The herd waits for it as for any shuttle, and so does the guide if he's leading it, but no more jars are sent out for it. Even if it's sold on the march, it earns nothing at the next well and isn't among the log's camels, though its water is logged.
 
@@ -59,7 +59,7 @@ These are the ones that neither SPEC.md nor README.md gives.
 - The report waits until the game has caught up and I'm at the main screen. It then stays for 5 seconds, above any notice. It counts as told once it's been drawn, however briefly, on a terminal that isn't frozen.
 
 ### Saving
-- The expedition is saved at Ctrl-Z too. A save that fails is reported, and the game goes on.
+- The expedition is saved at Ctrl-Z, as well as every 2 seconds and at the end. A save that fails is reported, and the game goes on.
 - After a kill or a power cut, the game goes on from its last save. So an Esc from the last 2 seconds may be undone, and a report from them may be shown again.
 - After a signal, the game saves and then waits up to 4 seconds for a frozen terminal. If that stays frozen, the game ends by the signal, and the terminal may need a `reset`. Ending takes about 10 seconds if it's stuck in Ctrl-Z, or has a failed save to report.
 - A file that can't be read, or that's refused, is left alone, and the program doesn't start.
