@@ -62,13 +62,18 @@ fn count_trips(edit depots: [Depot], crossing: Crossing, haul: ProofOnly<Haul>) 
   yet_to_cross = crossing.camels.count(camel => camel.destination() == 0)
   var passing_shuttles = 0
   for index in reverse 0..depots.size {
+    // Only the trips change.
     invariant has_same_sites(depots, old depots) and passing_shuttles >= 0
     invariant passing_shuttles <= haul.shuttles_past(mile_before(depots, index), crossing.stock())
+
+    // No depot so far asks for a trip that isn't needed.
     invariant every far in index..depots.size {
       depots[far].trips <= haul.trips_to(depots[far], crossing.stock())
     }
 
     invariant every far in index..depots.size { depots[far].trips <= passing_shuttles }
+
+    // One that asks for none has the jars for the herd.
     invariant every far in index..depots.size {
       depots[far].trips > 0 or depots[far].can_water_herd(crossing)
     }
@@ -99,7 +104,6 @@ fn count_trips(edit depots: [Depot], crossing: Crossing, haul: ProofOnly<Haul>) 
     prove (trips - 1) * (crossing.capacity - 2 * depot.leg) < missing
     prove trips == 0 or (trips - 1) * (haul.capacity - 2 * depot.leg) < needed - jars
     prove trips <= haul.trips_over(depot.mile - depot.leg, depot.leg, passing, jars)
-    prove trips <= haul.trips_to(depot, crossing.stock())
     depot.trips = trips
     passing_shuttles += trips
   }
